@@ -1,0 +1,23 @@
+# Notes
+
+## Open questions about the spec
+- **What is a "return"?** It could be an animal that goes back to its owner or the shelter, or one
+  that an adopter brings back. Both are accepted, since the records show which is meant. A return
+  of an animal in care ends its stay, and a return after an adoption starts a new stay.
+- **Does an adoption count if the animal is brought back?** It does. The second stay is counted
+  from day 0, so the counts are of stays, and one animal can have several.
+- **What about deaths?** The spec lists no such record, but a dead animal mustn't be left waiting
+  or be called a transfer. So `death` is accepted as one more reason for leaving.
+- **Which ages, and how long is long-term?** The groups are under 1 year, 1 to 7 years, and 8 years
+  and up, on the day that the stay began. A long-term resident has waited 90 days, unless the user
+  chooses another number.
+
+## Rules that must always hold
+1. Changing foster homes never restarts a stay.
+2. An animal that's still waiting is never counted as an outcome, and its days so far always count.
+3. An animal that left for another reason is never counted as adopted, or as still having a chance.
+4. The counts under the axis match the records exactly.
+5. A median wait is printed only if the adoption curve reaches one half, and it's the first day
+   that the curve does.
+6. Records that contradict each other are reported by line. They're never guessed at or dropped.
+7. No estimate reaches beyond the longest stay on record.
