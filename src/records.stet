@@ -1,0 +1,155 @@
+// Reads a coordinator's CSV file, which has one row for each thing that happened to an animal.
+import csv
+import time { Date }
+import unicode
+
+pub table Kind | word: Str {
+  intake       | "intake"
+  move         | "move"
+  adoption     | "adoption"
+  returning    | "return"
+  transfer     | "transfer"
+  death        | "death"
+}
+
+// `home` is empty if the row names none.
+pub data Event { line: Int, date: Date, kind: Kind, home: Text = "" }
+
+// The events are in the order that they happened.
+pub data Animal {
+  id: Text,
+  name: Text = "",
+  species: Text = "",
+  born: Date? = none,
+  events: List<Event> = [],
+}
+
+pub data Problem { line: Int, message: Text }
+
+// Holds every problem that was found, so that the user can mend them all in one go.
+pub data BadRecords { problems: List<Problem> }
+
+const required_columns: [Str] = ["animal", "date", "event", "species"]
+
+pub fn decode(file: [u8]) -> Str {
+  file.utf8() else {
+    lines_before = file.split('\n').list().find_where(line => line.utf8() is none)
+      else panic("a line break is never inside a character")
+    message = "this isn't UTF-8 text, so save the file as \"CSV UTF-8\""
+    fail BadRecords { problems: [Problem { line: lines_before + 1, message }] }
+  }
+}
+
+// Returns the animals in the order that the file first mentions them.
+pub fn parse(text: Str) -> List<Animal> {
+  var problems = List<Problem>()
+  var animals = read_rows(text, edit problems) catch csv.ParseError(e) {
+    problems.push(Problem { line: e.line, message: "{e.kind.message()}" })
+    fail BadRecords { problems }
+  }
+
+  // A row that couldn't be read may have held the species, so only look for these in a clean file.
+  if problems.is_empty() {
+    problems = animals.filter_map(animal => identity_problem(animal))
+  }
+
+  if not problems.is_empty() { fail BadRecords { problems } }
+  animals
+}
+
+fn read_rows(text: Str, edit problems: List<Problem>) -> List<Animal> {
+  var reader = csv.named_reader(text, csv.guess_separator(text))
+  reader.rename_columns(name => unicode.lower(unicode.trim(name)))
+  for column in required_columns {
+    if not reader.names.any(name => name == column) {
+      problems.push(Problem { line: 1, message: "the header has no \"{column}\" column" })
+    }
+  }
+
+  if not problems.is_empty() { return [] }
+
+  var animals = Map<Text, Animal>()
+  while reader.next() {
+    if reader.row.all(it => it.is_blank()) { continue }
+    add_row(edit animals, reader) catch Problem(problem) { problems.push(problem) }
+  }
+
+  // The sort is stable, since only the file says which of one day's events came first.
+  for _, edit animal in animals { animal.events.sort_by(event => event.date) }
+  animals.values()
+}
+
+fn add_row(edit animals: Map<Text, Animal>, row: csv.Reader) {
+  id = cell(row, "animal")
+  if id.is_empty() {
+    fail Problem { line: row.line, message: "the animal's id is missing" }
+  }
+
+  event = Event {
+    line: row.line,
+    date: date_cell(row, "date"),
+    kind: kind_cell(row),
+    home: cell(row, "home"),
+  }
+
+  edit animal = animals.get_or_insert(id, Animal { id })
+  add_details(edit animal, row)
+  animal.events.push(event)
+}
+
+// Any of an animal's rows may describe it. If two disagree, an id was probably used twice.
+fn add_details(edit animal: Animal, row: csv.Reader) {
+  species = unicode.nfc(unicode.lower(cell(row, "species")))
+  if not species.is_empty() {
+    if not animal.species.is_empty() and animal.species != species {
+      message = "{animal.id}'s species is {species} here, but {animal.species} in a row above"
+      fail Problem { line: row.line, message }
+    }
+
+    animal.species = species
+  }
+
+  if not cell(row, "born").is_empty() {
+    born = date_cell(row, "born")
+    if animal.born is some(known) and known != born {
+      message = "{animal.id} was born on {born} here, but on {known} in a row above"
+      fail Problem { line: row.line, message }
+    }
+
+    animal.born = born
+  }
+
+  if not cell(row, "name").is_empty() { animal.name = cell(row, "name") }
+}
+
+fn identity_problem(animal: Animal) -> Problem? {
+  first = animal.events.first() else panic("an animal comes from at least one row")
+  if animal.species.is_empty() {
+    return Problem { line: first.line, message: "no row gives {animal.id}'s species" }
+  }
+
+  if animal.born is some(born) and born > first.date {
+    return Problem { line: first.line, message: "this is before {animal.id} was born on {born}" }
+  }
+
+  none
+}
+
+// An optional column that the file leaves out reads as empty.
+fn cell(row: csv.Reader, column: Str) -> Str { unicode.trim(row.get(column) else "") }
+
+fn date_cell(row: csv.Reader, column: Str) -> Date {
+  written = cell(row, column)
+  Date.parse(written) else fail Problem {
+    line: row.line,
+    message: "\"{written}\" under \"{column}\" isn't a date such as 2025-03-31",
+  }
+}
+
+fn kind_cell(row: csv.Reader) -> Kind {
+  written = cell(row, "event")
+  Kind.all.first_where(kind => kind.word.equals_no_case_ascii(written)) else fail Problem {
+    line: row.line,
+    message: "the event \"{written}\" isn't one of {Kind.all.map(kind => kind.word).join(", ")}",
+  }
+}

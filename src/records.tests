@@ -1,0 +1,74 @@
+const header = "animal,date,event,species,born,name,home\n"
+
+fn problems_in(text: Str) -> List<Text> {
+  _ = parse(text) catch BadRecords(bad) {
+    return bad.problems.map(problem => "{problem.line}: {problem.message}")
+  }
+
+  []
+}
+
+fn kinds_in(rows: Str) -> List<Kind> { parse(header + rows)[0].events.map(event => event.kind) }
+
+test "an animal's details can be on any of its rows" {
+  animals = parse(
+    header + """
+      A1,2025-01-01,intake,Cat,,,Lee
+      B2,2025-01-02,intake,dog,,,
+      A1,2025-01-05,move,cat,2020-06-01,Miso,Ortiz
+      """
+  )
+  expect animals.map(animal => animal.id) == ["A1", "B2"]
+  expect animals[0].name == "Miso" and animals[0].species == "cat"
+  expect animals[0].born == Date.of(2020, 6, 1)
+  expect animals[0].events.map(event => "{event.line} {event.date} {event.home}")
+    == ["2 2025-01-01 Lee", "4 2025-01-05 Ortiz"]
+}
+
+test "a spreadsheet's export is read as it is" {
+  text = "\u{feff}Date; Animal ;Notes;EVENT;Species\r\n2025-01-01; A1 ;\"shy; ok\";Intake;CAT\r\n;;;;\r\n"
+  expect parse(text).map(animal => "{animal.id} {animal.species} {animal.events.size}")
+    == ["A1 cat 1"]
+}
+
+test "rows are sorted by date, and one day's rows keep their order" {
+  expect kinds_in("""
+    A,2025-01-05,adoption,cat,,,
+    A,2025-01-01,intake,,,,
+    A,2025-01-05,return,,,,
+    """)
+    == [:intake, :adoption, :returning]
+}
+
+test "every bad row is reported" {
+  expect problems_in(
+    header + """
+      A,2025-01-01,intake,cat,2020-01-01,,
+      ,2025-01-01,intake,cat,,,
+      A,2025-02-30,move,,,,
+      A,2025-01-02,sold,,,,
+      A,2025-01-02,move,dog,,,
+      A,2025-01-02,move,,2021-01-01,,
+      A,2025-01-02,move,,last May,,
+      """
+  )
+    == [
+      "3: the animal's id is missing",
+      `4: "2025-02-30" under "date" isn't a date such as 2025-03-31`,
+      `5: the event "sold" isn't one of intake, move, adoption, return, transfer, death`,
+      "6: A's species is dog here, but cat in a row above",
+      "7: A was born on 2021-01-01 here, but on 2020-01-01 in a row above",
+      `8: "last May" under "born" isn't a date such as 2025-03-31`,
+    ]
+}
+
+test "an animal needs a species, and can't arrive before it's born" {
+  expect problems_in(header + "A,2025-01-01,intake,,,,\nB,2025-01-01,intake,cat,2025-01-02,,")
+    == ["2: no row gives A's species", "3: this is before B was born on 2025-01-02"]
+}
+
+test "a file that isn't a table of records is refused" {
+  expect problems_in("animal,date,species\n") == [`1: the header has no "event" column`]
+  expect problems_in("").size == 4
+  expect problems_in(header + "A,2025-01-01\n")[0].starts_with("2: ")
+}
