@@ -21,3 +21,9 @@
    that the curve does.
 6. Records that contradict each other are reported by line. They're never guessed at or dropped.
 7. No estimate reaches beyond the longest stay on record.
+
+## Other rules
+- Waits are counted up to the latest record that isn't in the future, unless the user gives a date.
+  Rows after that date are left out, with a warning. The date can't be later than today.
+- One animal's rows for one day happen in the file's order.
+- An intake after an adoption, a return or a transfer starts a new stay. Nothing follows a death.

@@ -2,20 +2,48 @@
 import cli
 import io
 import system
-import ./records
+import time { Date }
+import zone
+import ./records { Animal }
+import ./shelter
 
 // Estimates how long foster animals wait for adoption, from a CSV file of their records.
-data Options { file: cli.FileOrDash }
+data Options {
+  file: cli.FileOrDash,
+  as_of: Date?,  // count up to this date, and not the latest one in the records
+}
 
-Options is cli.Cli { file as "RECORDS" }
+Options is cli.Cli { file as "RECORDS", as_of as "--as-of DATE" }
 
 const exit_bad_records: u8 = 1
 const exit_cannot_run: u8 = 2
 
+data NoStays {}
+
+fn today() -> Date { zone.local(system.time_zone()).to_local(Clock.now()).date }
+
+fn choose_date(asked: Date?, animals: [Animal]) -> Date {
+  date = asked else return shelter.latest_date(animals, today()) else fail NoStays {}
+  if date > today() { fail cli.invalid("how-long", "--as-of is in the future") }
+  date
+}
+
+fn warn_of_later_records(animals: [Animal], as_of: Date) {
+  lines = shelter.lines_after(animals, as_of)
+  first = lines.first() else return
+  complain(
+    "left out {lines.size.with_noun("row", "rows")} dated after {as_of}, first on line {first}"
+  )
+}
+
 fn run(options: Options) {
   input = io.reader_or_stdin(options.file.path()).read_all()
   animals = records.parse(records.decode(input))
-  Console.print(animals.size.with_noun("animal", "animals"))
+  as_of = choose_date(options.as_of, animals)
+  warn_of_later_records(animals, as_of)
+  guests = shelter.guests(animals, as_of)
+  if guests.is_empty() { fail NoStays {} }
+  Console.print("{guests.size.with_noun("stay", "stays")} as of {as_of}")
 }
 
 fn complain(message: Str) { Log.line("how-long: {system.unquoted_line(message)}") }
@@ -23,15 +51,15 @@ fn complain(message: Str) { Log.line("how-long: {system.unquoted_line(message)}"
 fn main() -> u8 {
   options = cli.read<Options>("how-long") catch e { return cli.report(e) }
   run(options) catch failure {
-    match failure {
+    return match failure {
       records.BadRecords(bad) => {
         for problem in bad.problems { complain("line {problem.line}: {problem.message}") }
-        return exit_bad_records
+        exit_bad_records
       }
-      io.Error(e) => {
-        complain("{e}")
-        return exit_cannot_run
-      }
+      NoStays(_) => io.report(exit_bad_records, "how-long: no stay in the records has begun yet")
+      cli.Error(e) => cli.report(e)
+      zone.UnknownZone(e) => io.report(exit_cannot_run, "how-long: {e}")
+      io.Error(e) => io.report(exit_cannot_run, "how-long: {e}")
     }
   }
 

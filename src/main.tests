@@ -1,16 +1,22 @@
 // These tests run the real main on a simulated machine.
+import time
 import server/scenarios { CommandResult, run_command }
 
 const header = "animal,date,event,species,born,name,home\n"
 
+// Runs a scene on 2026-06-15, with these rows in in.csv.
 fn with_records(rows: Str, scene: fn()) {
-  scenarios.run(main, autostart: false, files: [("in.csv", header + rows)], scene)
+  scenarios.run(main, autostart: false, files: [("in.csv", header + rows)], () => {
+    noon = time.parse("2026-06-15T12:00:00Z") else panic("that's a time")
+    scenarios.move_clock(noon - Clock.now())
+    scene()
+  })
 }
 
 test "records come from a file or from standard input" with scenarios {
   rows = "A,2025-01-01,intake,cat,,,\n"
   with_records(rows, () => {
-    expect run_command("in.csv") == CommandResult { stdout: "1 animal\n" }
+    expect run_command("in.csv") == CommandResult { stdout: "1 stay as of 2025-01-01\n" }
     expect run_command("-", input: header + rows) == run_command("in.csv")
   })
 }
@@ -26,5 +32,36 @@ test "bad records exit with 1, and a file that can't be read with 2" with scenar
 
     expect run_command("x")
       == CommandResult { exit_code: 2, stderr: "how-long: \"x\": no such file or folder\n" }
+  })
+}
+
+test "contradictions are reported for each animal" with scenarios {
+  with_records("B,2025-01-02,adoption,cat,,,\nA,2025-01-01,move,cat,,,\n", () => {
+    expect run_command("in.csv") == CommandResult {
+      exit_code: 1,
+      stderr: """
+        how-long: line 2: B: this adoption on 2025-01-02 can't be right, as the animal has no intake before it
+        how-long: line 3: A: this move on 2025-01-01 can't be right, as the animal has no intake before it
+
+        """,
+    }
+  })
+}
+
+test "a record in the future is left out, with a warning" with scenarios {
+  with_records("A,2026-06-15,intake,cat,,,\nA,2026-06-16,adoption,,,,\n", () => {
+    result = run_command("in.csv")
+    expect result.stdout.contains("1 stay as of 2026-06-15")
+    expect result.stderr == "how-long: left out 1 row dated after 2026-06-15, first on line 3\n"
+  })
+}
+
+test "--as-of may be any day from the first intake to today" with scenarios {
+  with_records("A,2025-01-01,intake,cat,,,\n", () => {
+    expect run_command("in.csv --as-of 2026-06-15").stdout.contains("1 stay as of 2026-06-15")
+    expect run_command("in.csv --as-of 2026-06-16").exit_code == 2
+    expect run_command("in.csv --as-of 2024-12-31").exit_code == 1
+    expect run_command("-", input: header)
+      == CommandResult { exit_code: 1, stderr: "how-long: no stay in the records has begun yet\n" }
   })
 }

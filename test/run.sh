@@ -20,7 +20,7 @@ expect_text() {
 
 printf 'animal,date,event,species\nA,2025-01-01,intake,cat\n' > in.csv
 expect_exit 0 "$PROGRAM" in.csv
-expect_text out '1 animal'
+expect_text out '1 stay'
 
 expect_exit 2 "$PROGRAM" missing
 expect_text err 'no such file or folder'

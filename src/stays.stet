@@ -1,0 +1,119 @@
+// Joins one animal's events into stays. A stay runs from an arrival to an outcome, through any
+// number of foster homes.
+import time { Date, days_between }
+import ./records { Event, Kind, Problem }
+
+pub table Outcome | label: Str {
+  adopted         | "adopted"
+  returned        | "returned"
+  transferred     | "transferred"
+  died            | "died"
+}
+
+// With no outcome, the animal is still waiting, and `days` is its wait so far. `home` is the
+// latest one.
+pub data Stay { start: Date, days: Size, outcome: Outcome?, home: Text = "" }
+
+// What an event means for an animal that's in care.
+table outcome_of(kind: Kind) -> Outcome? {
+  :intake or :move => none
+  :adoption        => :adopted
+  :returning       => :returned
+  :transfer        => :transferred
+  :death           => :died
+}
+
+fn is_in_care(stays: [Stay]) -> Bool { stays.last() is some(stay) and stay.outcome is none }
+
+// Whether an event brings back an animal that isn't in care. Only an adopter can return one.
+table is_arrival(kind: Kind, last_outcome: Outcome?) -> Bool {
+  _          | some(:died)    => false
+  :intake    | _              => true
+  :returning | some(:adopted) => true
+  _          | _              => false
+}
+
+// Returns the stays as they stood at the end of the day `as_of`. Fails with the first event that
+// contradicts the ones before it.
+pub fn join(events: [Event], as_of: Date) -> List<Stay> {
+  // A stay only starts on the day of an intake or a return.
+  claim if succeeds {
+    every stay in result {
+      any event in events {
+        event.date == stay.start and event.kind is :intake | :returning
+      }
+    }
+  }
+
+  // A stay only has an outcome if a record says so. Otherwise it runs to `as_of`.
+  claim if succeeds {
+    every stay in result { is_backed_by(stay, events, as_of) }
+  }
+
+  // No adoption is lost, and none is made up.
+  claim if succeeds {
+    result.count(stay => stay.outcome == :adopted)
+      == events.count(event => event.kind == :adoption and days_between(event.date, as_of) >= 0)
+  }
+
+  var stays = List<Stay>()
+  for event in events {
+    if days_between(event.date, as_of) >= 0 { apply(edit stays, event, as_of) }
+  }
+
+  stays
+}
+
+spec fn is_backed_by(stay: Stay, events: [Event], as_of: Date) -> Bool {
+  if stay.outcome is none { return stay.days == days_between(stay.start, as_of) }
+  any event in events {
+    outcome_of(event.kind) == stay.outcome
+      and stay.days == days_between(stay.start, event.date)
+      and days_between(event.date, as_of) >= 0
+  }
+}
+
+fn apply(edit stays: List<Stay>, event: Event, as_of: Date) {
+  // A move is accepted for any animal in care, and changes nothing but the home.
+  claim if event.kind == :move {
+    succeeds == is_in_care(old stays)
+      and stays.size == old stays.size
+      and every i in 0..stays.size { stays[i] == Stay { ..(old stays)[i], home: stays[i].home } }
+  }
+
+  if not is_in_care(stays) {
+    if not is_arrival(event.kind, last_outcome(stays)) { fail contradiction(stays, event) }
+    days = days_between(event.date, as_of)
+    stays.push(Stay { start: event.date, days, outcome: none, home: event.home })
+    return
+  }
+
+  if event.kind == :intake { fail contradiction(stays, event) }
+  edit stay = stays[stays.size - 1]
+  if outcome_of(event.kind) is some(outcome) {
+    stay.outcome = outcome
+    stay.days = days_between(stay.start, event.date)
+  } else {
+    stay.home = event.home
+  }
+}
+
+fn last_outcome(stays: [Stay]) -> Outcome? { (try stays.last()).outcome }
+
+fn contradiction(stays: [Stay], event: Event) -> Problem {
+  state = match stays.last() {
+    none => "has no intake before it"
+    some(stay) => match stay.outcome {
+      none => "has been in care since {stay.start} (a change of home is a \"move\")"
+      some(outcome) => {
+        left = stay.start.plus_days(stay.days) else panic("a stay ends on a record's date")
+        "already left on {left} ({outcome.label})"
+      }
+    }
+  }
+
+  Problem {
+    line: event.line,
+    message: "this {event.kind.word} on {event.date} can't be right, as the animal {state}",
+  }
+}

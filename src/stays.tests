@@ -1,0 +1,65 @@
+fn day(number: Int) -> Date { Date.from_day_number(number) }
+
+fn events_of(steps: [(Int, Kind)]) -> List<Event> {
+  steps.map(((number, kind)) => Event { line: number, date: day(number), kind, home: "h{number}" })
+}
+
+// Describes each stay as it stands on day 100.
+fn joined(steps: [(Int, Kind)]) -> List<Text> {
+  join(events_of(steps), day(100)).map(stay => {
+    "{stay.start.day_number()}+{stay.days} {stay.outcome?.label else "waiting"} {stay.home}"
+  })
+}
+
+fn refusal(steps: [(Int, Kind)]) -> Text {
+  _ = joined(steps) catch Problem(problem) { return "{problem.line}: {problem.message}" }
+  "accepted"
+}
+
+test "a stay runs through its moves" {
+  expect joined([(1, :intake), (5, :move), (9, :move), (31, :adoption)]) == ["1+30 adopted h9"]
+  expect joined([(1, :intake), (99, :move)]) == ["1+99 waiting h99"]
+}
+
+test "each way of leaving has its own outcome" {
+  expect joined([(1, :intake), (1, :adoption)]) == ["1+0 adopted h1"]
+  expect joined([(1, :intake), (3, :returning)]) == ["1+2 returned h1"]
+  expect joined([(1, :intake), (3, :transfer)]) == ["1+2 transferred h1"]
+  expect joined([(1, :intake), (3, :death)]) == ["1+2 died h1"]
+}
+
+test "an animal that comes back starts a new stay" {
+  expect joined([(1, :intake), (3, :adoption), (10, :returning)])
+    == ["1+2 adopted h1", "10+90 waiting h10"]
+  expect joined([(1, :intake), (3, :transfer), (10, :intake), (12, :returning)])
+    == ["1+2 transferred h1", "10+2 returned h10"]
+}
+
+test "what happens after the as-of date hasn't happened yet" {
+  expect joined([(1, :intake), (100, :adoption)]) == ["1+99 adopted h1"]
+  expect joined([(1, :intake), (101, :adoption)]) == ["1+99 waiting h1"]
+  expect joined([(101, :intake)]).is_empty()
+}
+
+test "an event that contradicts the earlier ones is refused" {
+  expect refusal([(1, :move)])
+    == "1: this move on 1970-01-02 can't be right, as the animal has no intake before it"
+  expect refusal([(1, :intake), (2, :intake)]).contains("in care since 1970-01-02")
+  expect refusal([(1, :intake), (2, :adoption), (3, :adoption)])
+    .ends_with("already left on 1970-01-03 (adopted)")
+  expect refusal([(1, :intake), (2, :returning), (3, :returning)]).starts_with("3: ")
+  expect refusal([(1, :intake), (2, :transfer), (3, :returning)]).starts_with("3: ")
+  expect refusal([(1, :intake), (2, :death), (3, each(Kind.all))]).starts_with("3: ")
+}
+
+test "leaving out the moves changes no stay's start, length or outcome" (steps: List<(u8, Kind)>) {
+  // Steps that contradict the history so far are skipped, so that histories get long.
+  var events = List<Event>(), date = 0
+  for (gap, kind) in steps {
+    date += gap
+    events.push(Event { line: 0, date: day(date), kind })
+    _ = join(events, day(date)) catch Problem(_) { _ = events.pop() }
+  }
+
+  expect join(events, day(date)) == join(events.filter(event => event.kind != :move), day(date))
+}
