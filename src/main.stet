@@ -5,6 +5,7 @@ import system
 import time { Date }
 import zone
 import ./records { Animal }
+import ./report
 import ./shelter
 
 // Estimates how long foster animals wait for adoption, from a CSV file of their records.
@@ -43,7 +44,7 @@ fn run(options: Options) {
   warn_of_later_records(animals, as_of)
   guests = shelter.guests(animals, as_of)
   if guests.is_empty() { fail NoStays {} }
-  Console.print("{guests.size.with_noun("stay", "stays")} as of {as_of}")
+  io.write_stdout(report.text(shelter.groups(guests), as_of))
 }
 
 fn complain(message: Str) { Log.line("how-long: {system.unquoted_line(message)}") }

@@ -16,7 +16,16 @@ fn with_records(rows: Str, scene: fn()) {
 test "records come from a file or from standard input" with scenarios {
   rows = "A,2025-01-01,intake,cat,,,\n"
   with_records(rows, () => {
-    expect run_command("in.csv") == CommandResult { stdout: "1 stay as of 2025-01-01\n" }
+    expect run_command("in.csv") == CommandResult {
+      stdout: """
+        1 stay as of 2025-01-01
+
+        Species  Age          Stays  adopted  returned  transferred  died  still waiting
+        cat      age unknown      1        0         0            0     0              1
+
+        """,
+    }
+
     expect run_command("-", input: header + rows) == run_command("in.csv")
   })
 }

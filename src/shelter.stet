@@ -1,10 +1,23 @@
-// Gathers every animal's stays.
+// Gathers every animal's stays, and sorts them into groups by species and age.
 import time { Date }
 import ./records { Animal, BadRecords, Problem }
-import ./stays { Stay }
+import ./stays { Outcome, Stay }
 
-// One stay, with the animal that it belongs to.
-pub data Guest { id: Text, name: Text, species: Text, stay: Stay }
+pub table Age | label: Str {
+  young       | "under 1 year"
+  adult       | "1 to 7 years"
+  senior      | "8 years and up"
+  unknown     | "age unknown"
+}
+
+// One stay, with the animal that it belongs to. The age is that on the stay's first day, since a
+// later one would move the longest waits into the older groups.
+pub data Guest { id: Text, name: Text, species: Text, age: Age, stay: Stay }
+
+fn age_on(date: Date, born: Date?) -> Age {
+  years = (born else return :unknown).months_until(date) / 12
+  if years < 1 { :young } else if years < 8 { :adult } else { :senior }
+}
 
 // Returns the date of the latest record that isn't in the future. Nothing says that an animal was
 // still waiting after that, and a later record is only a plan or a slip.
@@ -32,7 +45,8 @@ pub fn guests(animals: [Animal], as_of: Date) -> List<Guest> {
     }
 
     for stay in joined {
-      found.push(Guest { id: animal.id, name: animal.name, species: animal.species, stay })
+      age = age_on(stay.start, animal.born)
+      found.push(Guest { id: animal.id, name: animal.name, species: animal.species, age, stay })
     }
   }
 
@@ -41,4 +55,22 @@ pub fn guests(animals: [Animal], as_of: Date) -> List<Guest> {
   }
 
   found
+}
+
+pub data Group { species: Text, age: Age, guests: List<Guest> = [] }
+
+// Counts the stays with this outcome, or with none, those that are still waiting.
+pub fn Group.count(self, outcome: Outcome?) -> Size {
+  @guests.count(guest => guest.stay.outcome == outcome)
+}
+
+// Returns the groups that have any stays, by species and then from young to old.
+pub fn groups(all: [Guest]) -> List<Group> {
+  var found = Map<(Text, Age), Group>()
+  for guest in all {
+    empty = Group { species: guest.species, age: guest.age }
+    found.get_or_insert((guest.species, guest.age), empty).guests.push(guest)
+  }
+
+  found.values().sorted_by(group => (group.species[..], Int(group.age)))
 }
