@@ -4,11 +4,13 @@ import ./stays { Outcome, Stay }
 
 // `in_care` includes the stays whose last day this is. `leaving` has an item for each Outcome.
 pub data Day { in_care: Size, leaving: [Size; 4] = [0; 4] }
+  where in_care > 0 and leaving.sum() <= in_care
+
+pub fn Day.is_quiet(self) -> Bool { @leaving == [0; 4] }
 
 // Returns the counts from day 0 to the last day of the longest stay.
 pub fn by_day(all: [Stay]) -> List<Day> {
   claim every stay in all { stay.days < result.size }
-  claim every counts in result { counts.in_care > 0 }
 
   // Every stay counts on each of its days, whether or not it has ended.
   claim every day, counts in result { counts.in_care == all.count(stay => stay.days >= day) }

@@ -1,0 +1,150 @@
+// Estimates the share of animals that reach each outcome by each day, by the Aalen-Johansen method.
+// Each day, the share that's still in care is split evenly among the stays on record that lasted
+// that long, and a stay that ends takes its part to its outcome. A waiting animal's part stays in
+// care, so it passes to the stays that were seen for longer.
+//
+// The arithmetic is exact, because small groups often land on exactly one half, and rounding would
+// then decide whether there's a median.
+import big { Integer }
+import ./census { Day }
+import ./stays { Outcome, Stay }
+
+pub const everyone = 10_000
+pub const half = 5_000
+
+// A share in ten-thousandths. It's rounded down, so that it never shows a half too early.
+pub type Share = Int where 0 <= it <= everyone
+
+// Where everyone stands at the end of a day, in parts of a Curve's `whole`. `left` has an item for
+// each Outcome.
+data Parts { in_care: Integer, left: [Integer; 4] }
+
+fn Parts.on_arrival(whole: Integer) -> Parts {
+  zero = Integer.from_int(0)
+  Parts { in_care: whole, left: [zero, zero, zero, zero] }
+}
+
+fn Parts.adopted(self) -> read Integer { @left[Int(Outcome.adopted)] }
+
+spec fn Parts.total(self) -> Int {
+  @in_care.value() + @left[0].value() + @left[1].value() + @left[2].value() + @left[3].value()
+}
+
+// Each outcome gains the share that was in care, times the fraction of the day's stays that left
+// that way.
+spec fn follows(before: Parts, counts: Day, after: Parts) -> Bool {
+  every way in 0..4 {
+    (after.left[way].value() - before.left[way].value()) * counts.in_care
+      == before.in_care.value() * counts.leaving[way]
+  }
+}
+
+fn Parts.after(self, counts: Day) -> Parts {
+  claim follows(self, counts, result)
+  claim result.total() == @total()
+
+  split = @in_care.div_rem_floor(Integer.from_int(counts.in_care))
+    else panic("each day has a stay in care")
+  if not split.remainder.is_zero() { panic("the common denominator makes every split even") }
+
+  var next = copy self
+  for way in 0..4 {
+    moved = split.quotient.mul_int(counts.leaving[way])
+    next.left[way] = @left[way].add(moved)
+    next.in_care = next.in_care.sub(moved)
+  }
+
+  next
+}
+
+// Returns a number of parts that splits evenly on each day that a stay ends. What one split leaves
+// in care is already a multiple of the stays that it left, so a new factor is only needed if some
+// of those have since run out of days while waiting.
+fn common_denominator(days: [Day]) -> Integer {
+  claim result.value() > 0
+
+  var product = Integer.from_int(1), remaining = 0
+  for counts in days {
+    if counts.is_quiet() { continue }
+    if counts.in_care != remaining { product = product.mul_int(counts.in_care) }
+    remaining = counts.in_care - counts.leaving.sum()
+  }
+
+  product
+}
+
+// Both lists have an item for each day, up to the end of the longest stay.
+pub type Curve { pub readonly days: List<Day>, whole: Integer, parts: List<Frozen<Parts>> }
+  claim @whole.value() > 0 and @parts.size == @days.size
+
+  // Nobody is lost or counted twice.
+  claim every parts in @parts { parts.total() == @whole.value() }
+
+  claim if @parts.size > 0 { follows(Parts.on_arrival(@whole), @days[0], @parts[0]) }
+  claim every day in 1..@parts.size { follows(@parts[day - 1], @days[day], @parts[day]) }
+
+pub fn Curve.new(all: [Stay]) -> Curve {
+  claim result.days == census.by_day(all)
+
+  days = census.by_day(all)
+  whole = common_denominator(days)
+  var latest = Frozen.of(Parts.on_arrival(whole)), parts = List<Frozen<Parts>>()
+  for today, counts in days {
+    invariant parts.size == today and latest.total() == whole.value()
+    invariant latest
+      == if today == 0 { Frozen.of(Parts.on_arrival(whole)) } else { parts[today - 1] }
+    invariant if today > 0 { follows(Parts.on_arrival(whole), days[0], parts[0]) }
+    invariant every day in 1..today { follows(parts[day - 1], days[day], parts[day]) }
+
+    if not counts.is_quiet() { latest = Frozen.of(latest.after(counts)) }
+    parts.push(latest)
+  }
+
+  Curve { days, whole, parts }
+}
+
+// Returns the share with this outcome by the end of `day`, or none if no stay has lasted that long.
+pub fn Curve.share(self, outcome: Outcome, day: Size) -> Share? {
+  claim (result is none) == (day >= @days.size)
+  claim if result is some(share) {
+    rounds_down_to(@parts[day].left[Int(outcome)].value(), @whole.value(), share)
+  }
+
+  // What's shown never disagrees with the median.
+  claim if outcome == :adopted and result is some(share) {
+    (share >= half) == @is_half_adopted(day)
+  }
+
+  share_of((try @parts.get(day)).left[Int(outcome)], @whole)
+}
+
+spec fn Curve.is_half_adopted(self, day: Int) -> Bool {
+  0 <= day < @parts.size and 2 * @parts[day].adopted().value() >= @whole.value()
+}
+
+// Returns the first day by which half are adopted, if the curve gets that far.
+pub fn Curve.median(self) -> Size? {
+  claim if result is some(day) { @is_half_adopted(day) }
+  claim every day in 0..(result else @days.size) { not @is_half_adopted(day) }
+
+  target = half_of(@whole)
+  @parts.find_where(parts => parts.adopted().compare(target) >= 0)
+}
+
+// Rounds up, so that reaching the result is the same as reaching half.
+fn half_of(parts: Integer) -> Integer {
+  claim parts.value() <= 2 * result.value() <= parts.value() + 1
+
+  (parts.add_int(1).div_rem_floor(Integer.from_int(2)) else panic("2 isn't 0")).quotient
+}
+
+spec fn rounds_down_to(part: Int, whole: Int, share: Int) -> Bool {
+  share * whole <= part * everyone < (share + 1) * whole
+}
+
+fn share_of(part: Integer, whole: Integer) -> Share {
+  claim if whole.value() > 0 { rounds_down_to(part.value(), whole.value(), result) }
+
+  scaled = part.mul_int(everyone).div_rem_floor(whole) else panic("the whole isn't empty")
+  scaled.quotient.to_int() else panic("a part is at most the whole")
+}

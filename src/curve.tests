@@ -1,0 +1,65 @@
+import ./samples { stays_of }
+
+fn shares(curve: Curve, outcome: Outcome) -> List<Int> {
+  List.filled_by(curve.days.size, day => curve.share(outcome, day) else panic("it's on the curve"))
+}
+
+test "a curve that was worked out by hand" {
+  // Day 1 gives 1/5 to adoption. Day 2 gives 1/4 of the other 4/5 to transfer. The waiting animal
+  // is then out of sight, so day 4 gives 1/2 of the last 3/5 to adoption.
+  curve = Curve(stays_of([(1, :adopted), (2, :transferred), (2, none), (4, :adopted), (5, none)]))
+  expect shares(curve, :adopted) == [0, 2000, 2000, 2000, 5000, 5000]
+  expect shares(curve, :transferred) == [0, 0, 2000, 2000, 2000, 2000]
+  expect curve.share(:adopted, 6) is none
+  expect curve.median() == 4
+}
+
+test "there's no median if most are waiting, or left some other way" {
+  other: Outcome? = each(none, :returned, :transferred, :died)
+  expect Curve(stays_of([(1, :adopted), (5, other), (9, other)])).median() is none
+}
+
+test "an animal that was transferred has no chance left" {
+  curve = Curve(stays_of([(1, :transferred), (1, :transferred), (2, :adopted)]))
+  expect shares(curve, :adopted) == [0, 0, 3333]
+}
+
+test "exactly one half is enough for a median, and just under isn't" {
+  adoptions = each(1..60)
+  adopted = stays_of(List.filled_by(adoptions, day => (day, some(Outcome.adopted))))
+  waiting = stays_of(List.filled(adoptions + 1, (99, none)))
+  expect Curve(adopted + waiting[1..]).median() == adoptions - 1
+  expect Curve(adopted + waiting).median() is none
+}
+
+test "a share just under one half isn't rounded up to it" {
+  curve =
+    Curve(stays_of(List.filled(20_000, (0, :adopted))) + stays_of(List.filled(20_001, (0, none))))
+  expect curve.share(:adopted, 0) == 4999 and curve.median() is none
+}
+
+// Another way to the same estimate: each stay starts with an equal weight, and one that's still
+// waiting hands its weight on to those that were seen for longer.
+fn redistributed(all: [Stay], outcome: Outcome, day: Int) -> F64 {
+  sorted = all.sorted_by(stay => stay.days)
+  var weights = List.filled(sorted.size, 1.0 / F64(sorted.size)), share = 0.0
+  for at, stay in sorted {
+    if stay.outcome == outcome and stay.days <= day { share += weights[at] }
+    if stay.outcome is none {
+      longer = sorted.count(other => other.days > stay.days)
+      for heir in sorted.size - longer..sorted.size { weights[heir] += weights[at] / F64(longer) }
+    }
+  }
+
+  share
+}
+
+type ShortStay = Int where 0 <= it <= 12
+
+test "the shares match a plain model" (lengths: List<(ShortStay, Outcome?)>, outcome: Outcome) {
+  all = stays_of(lengths.map(((days, end)) => (Int(days), end)))
+  for day, share in shares(Curve(all), outcome) {
+    // The share is rounded down, and the model's floats may be off in their last digits.
+    expect -1e-6 < redistributed(all, outcome, day) * 10_000.0 - F64(share) < 1.0
+  }
+}
