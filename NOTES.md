@@ -27,3 +27,4 @@
   Rows after that date are left out, with a warning. The date can't be later than today.
 - One animal's rows for one day happen in the file's order.
 - An intake after an adoption, a return or a transfer starts a new stay. Nothing follows a death.
+- Shares are rounded down, so 50% is only shown once a curve has reached one half.

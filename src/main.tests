@@ -23,6 +23,10 @@ test "records come from a file or from standard input" with scenarios {
         Species  Age          Stays  adopted  returned  transferred  died  still waiting
         cat      age unknown      1        0         0            0     0              1
 
+        Chance of adoption
+        Species  Age          by day 30  by day 90  by day 180  by day 365  Median wait
+        cat      age unknown          -          -           -           -  not reached
+
         """,
     }
 
@@ -72,5 +76,27 @@ test "--as-of may be any day from the first intake to today" with scenarios {
     expect run_command("in.csv --as-of 2024-12-31").exit_code == 1
     expect run_command("-", input: header)
       == CommandResult { exit_code: 1, stderr: "how-long: no stay in the records has begun yet\n" }
+  })
+}
+
+// Returns the lines of the summary, with a bar between cells.
+fn summary(args: Str = "") -> List<Text> {
+  run_command("in.csv {args}").stdout.lines().map(line => {
+    line.split_text("  ").map(cell => cell.trim()).filter(cell => not cell.is_empty()).join("|")
+  })
+}
+
+test "the median waits for the animals that are still in care" with scenarios {
+  rows = """
+    A,2025-01-01,intake,cat,,,
+    B,2025-01-01,intake,cat,,,
+    C,2025-01-01,intake,cat,,,
+    A,2025-01-11,adoption,,,,
+    B,2025-02-01,move,,,,
+    B,2025-04-11,adoption,,,,
+    """
+  with_records(rows, () => {
+    expect summary("--as-of 2025-04-10").has("cat|age unknown|33%|33%|-|-|not reached")
+    expect summary().has("cat|age unknown|33%|33%|-|-|100 days")
   })
 }

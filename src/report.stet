@@ -3,10 +3,14 @@ import time { Date }
 import unicode { Align }
 import ./shelter { Group }
 import ./stays { Outcome }
+import ./wording
+
+const milestones = [30, 90, 180, 365]
 
 pub fn text(groups: [Group], as_of: Date) -> Text {
   total = groups.sum(group => group.guests.size)
-  "{total.with_noun("stay", "stays")} as of {as_of}\n\n{counts_table(groups)}"
+  heading = "{total.with_noun("stay", "stays")} as of {as_of}\n"
+  [heading, counts_table(groups), chances_table(groups)].join("\n")
 }
 
 fn counts_table(groups: [Group]) -> Text {
@@ -14,6 +18,14 @@ fn counts_table(groups: [Group]) -> Text {
   group_table(groups, ["Stays"] + outcomes + ["still waiting"], group => {
     ended = Outcome.all.map(outcome => group.count(outcome))
     ([group.guests.size] + ended + [group.count(none)]).map(count => count.with_commas())
+  })
+}
+
+fn chances_table(groups: [Group]) -> Text {
+  headings = milestones.map(day => "by day {day}") + ["Median wait"]
+  "Chance of adoption\n" + group_table(groups, headings, group => {
+    chances = milestones.map(day => wording.percent(group.curve.share(:adopted, day)))
+    chances + [wording.median(group.curve.median())]
   })
 }
 

@@ -1,5 +1,6 @@
 // Gathers every animal's stays, and sorts them into groups by species and age.
 import time { Date }
+import ./curve { Curve }
 import ./records { Animal, BadRecords, Problem }
 import ./stays { Outcome, Stay }
 
@@ -57,7 +58,7 @@ pub fn guests(animals: [Animal], as_of: Date) -> List<Guest> {
   found
 }
 
-pub data Group { species: Text, age: Age, guests: List<Guest> = [] }
+pub data Group { species: Text, age: Age, guests: List<Guest>, curve: Curve }
 
 // Counts the stays with this outcome, or with none, those that are still waiting.
 pub fn Group.count(self, outcome: Outcome?) -> Size {
@@ -66,11 +67,15 @@ pub fn Group.count(self, outcome: Outcome?) -> Size {
 
 // Returns the groups that have any stays, by species and then from young to old.
 pub fn groups(all: [Guest]) -> List<Group> {
-  var found = Map<(Text, Age), Group>()
+  var members = Map<(Text, Age), List<Guest>>()
   for guest in all {
-    empty = Group { species: guest.species, age: guest.age }
-    found.get_or_insert((guest.species, guest.age), empty).guests.push(guest)
+    members.get_or_insert((guest.species, guest.age), []).push(guest)
   }
 
-  found.values().sorted_by(group => (group.species[..], Int(group.age)))
+  var found = members.map(((species, age), alike) => {
+    Group { species, age, guests: alike, curve: Curve(alike.map(guest => guest.stay)) }
+  })
+
+  found.sort_by(group => (group.species[..], Int(group.age)))
+  found
 }
