@@ -11,6 +11,9 @@
 - **Which ages, and how long is long-term?** The groups are under 1 year, 1 to 7 years, and 8 years
   and up, on the day that the stay began. A long-term resident has waited 90 days, unless the user
   chooses another number.
+- **Which curve has to reach one half for a resident's median?** That of the animals in its group
+  who waited longer than it has. So a resident can have a median ahead when its whole group has no
+  median, as when many were transferred early, and the other way around.
 
 ## Rules that must always hold
 1. Changing foster homes never restarts a stay.
@@ -28,3 +31,4 @@
 - One animal's rows for one day happen in the file's order.
 - An intake after an adoption, a return or a transfer starts a new stay. Nothing follows a death.
 - Shares are rounded down, so 50% is only shown once a curve has reached one half.
+- An estimate of the wait ahead is marked "only" if it comes from fewer than 10 stays.

@@ -131,6 +131,48 @@ pub fn Curve.median(self) -> Size? {
   @parts.find_where(parts => parts.adopted().compare(target) >= 0)
 }
 
+// Counts the stays that lasted more than `waited` days. They're all that's known of the wait ahead.
+pub fn Curve.longer_stays(self, waited: Size) -> Size {
+  if waited + 1 < @days.size { @days[waited + 1].in_care } else { 0 }
+}
+
+// Of the animals still in care at the end of day `waited`, returns the share that's adopted in the
+// next `more` days, or none if no stay has lasted that long.
+pub fn Curve.share_ahead(self, waited: Size, more: Size) -> Share? {
+  require more > 0
+  claim (result is none) == (waited + more >= @days.size)
+  claim if result is some(share) {
+    rounds_down_to(@adopted_ahead(waited, more), @parts[waited].in_care.value(), share)
+  }
+
+  later = try @parts.get(waited + more)
+  now = @parts[waited]
+  share_of(later.adopted().sub(now.adopted()), now.in_care)
+}
+
+// Of the animals still in care at the end of day `waited`, returns how many more days it takes for
+// half to be adopted, if the curve gets that far.
+pub fn Curve.median_ahead(self, waited: Size) -> Size? {
+  require waited < @days.size
+  claim if result is some(more) {
+    waited + more < @days.size
+      and 2 * @adopted_ahead(waited, more) >= @parts[waited].in_care.value()
+  }
+
+  claim every more in 0..(result else (@days.size - waited)) {
+    2 * @adopted_ahead(waited, more) < @parts[waited].in_care.value()
+  }
+
+  now = @parts[waited]
+  target = now.adopted().add(half_of(now.in_care))
+  @parts[waited..].find_where(parts => parts.adopted().compare(target) >= 0)
+}
+
+spec fn Curve.adopted_ahead(self, waited: Int, more: Int) -> Int {
+  if not (0 <= waited <= waited + more < @parts.size) { return 0 }
+  @parts[waited + more].adopted().value() - @parts[waited].adopted().value()
+}
+
 // Rounds up, so that reaching the result is the same as reaching half.
 fn half_of(parts: Integer) -> Integer {
   claim parts.value() <= 2 * result.value() <= parts.value() + 1
@@ -143,7 +185,8 @@ spec fn rounds_down_to(part: Int, whole: Int, share: Int) -> Bool {
 }
 
 fn share_of(part: Integer, whole: Integer) -> Share {
-  claim if whole.value() > 0 { rounds_down_to(part.value(), whole.value(), result) }
+  require whole.sign() > 0
+  claim rounds_down_to(part.value(), whole.value(), result)
 
   scaled = part.mul_int(everyone).div_rem_floor(whole) else panic("the whole isn't empty")
   scaled.quotient.to_int() else panic("a part is at most the whole")

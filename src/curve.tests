@@ -63,3 +63,19 @@ test "the shares match a plain model" (lengths: List<(ShortStay, Outcome?)>, out
     expect -1e-6 < redistributed(all, outcome, day) * 10_000.0 - F64(share) < 1.0
   }
 }
+
+test "the wait ahead is estimated from the longer stays alone" (
+  lengths: List<(ShortStay, Outcome?)>,
+  waited: ShortStay,
+) {
+  all = stays_of(lengths.map(((days, end)) => (Int(days), end))) + stays_of([(waited, none)])
+  longer =
+    all.filter(stay => stay.days > waited).map(stay => Stay { ..stay, days: stay.days - waited })
+  curve = Curve(all)
+  ahead = Curve(longer)
+  expect curve.longer_stays(waited) == longer.size
+  expect curve.median_ahead(waited) == ahead.median()
+  for more in 1..=13 {
+    expect curve.share_ahead(waited, more) == ahead.share(:adopted, more)
+  }
+}

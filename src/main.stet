@@ -11,10 +11,13 @@ import ./shelter
 // Estimates how long foster animals wait for adoption, from a CSV file of their records.
 data Options {
   file: cli.FileOrDash,
-  as_of: Date?,  // count up to this date, and not the latest one in the records
+  as_of: Date?,          // count up to this date, and not the latest one in the records
+  long_term: Size = 90,  // list the animals that have waited this long
 }
 
-Options is cli.Cli { file as "RECORDS", as_of as "--as-of DATE" }
+Options is cli.Cli {
+  file as "RECORDS", as_of as "--as-of DATE", long_term as "--long-term DAYS"
+}
 
 const exit_bad_records: u8 = 1
 const exit_cannot_run: u8 = 2
@@ -44,7 +47,7 @@ fn run(options: Options) {
   warn_of_later_records(animals, as_of)
   guests = shelter.guests(animals, as_of)
   if guests.is_empty() { fail NoStays {} }
-  io.write_stdout(report.text(shelter.groups(guests), as_of))
+  io.write_stdout(report.text(shelter.groups(guests), as_of, options.long_term))
 }
 
 fn complain(message: Str) { Log.line("how-long: {system.unquoted_line(message)}") }

@@ -27,6 +27,8 @@ test "records come from a file or from standard input" with scenarios {
         Species  Age          by day 30  by day 90  by day 180  by day 365  Median wait
         cat      age unknown          -          -           -           -  not reached
 
+        0 animals have been waiting for 90 days or more
+
         """,
     }
 
@@ -98,5 +100,28 @@ test "the median waits for the animals that are still in care" with scenarios {
   with_records(rows, () => {
     expect summary("--as-of 2025-04-10").has("cat|age unknown|33%|33%|-|-|not reached")
     expect summary().has("cat|age unknown|33%|33%|-|-|100 days")
+  })
+}
+
+test "long-term residents are listed with the wait ahead, longest first" with scenarios {
+  rows = """
+    A,2025-10-02,intake,cat,,Miso,Lee
+    A,2025-12-30,move,,,,Ortiz
+    B,2025-01-01,intake,cat,,,Kim
+    C,2025-01-01,intake,cat,,,
+    C,2025-06-01,adoption,,,,
+    D,2025-12-01,intake,cat,,,
+    D,2025-12-31,adoption,,,,
+    """
+  with_records(rows, () => {
+    expect summary().last_items(4) == [
+      "2 animals have been waiting for 90 days or more",
+      "Animal|Species|Age|Home|Waited|Next 30 days|Next 90 days|Median ahead|Based on",
+      "B|cat|age unknown|Kim|364 days|-|-|not reached|no stays",
+      "A Miso|cat|age unknown|Ortiz|90 days|0%|50%|61 days|only 2 stays",
+    ]
+
+    expect summary("--long-term 91").has("1 animal has been waiting for 91 days or more")
+    expect run_command("in.csv --long-term -1").exit_code == 2
   })
 }

@@ -1,16 +1,18 @@
 // The summary that the command prints.
 import time { Date }
 import unicode { Align }
+import ./residents { Resident, horizons }
 import ./shelter { Group }
 import ./stays { Outcome }
 import ./wording
 
 const milestones = [30, 90, 180, 365]
 
-pub fn text(groups: [Group], as_of: Date) -> Text {
+pub fn text(groups: [Group], as_of: Date, long_term: Size) -> Text {
   total = groups.sum(group => group.guests.size)
   heading = "{total.with_noun("stay", "stays")} as of {as_of}\n"
-  [heading, counts_table(groups), chances_table(groups)].join("\n")
+  waiting = residents_table(residents.find(groups, long_term), long_term)
+  [heading, counts_table(groups), chances_table(groups), waiting].join("\n")
 }
 
 fn counts_table(groups: [Group]) -> Text {
@@ -37,4 +39,24 @@ fn group_table(groups: [Group], headings: [Text], figures: fn(Group) -> List<Tex
   }
 
   unicode.format_table(rows, [Align.left, Align.left] + headings.map(_ => Align.right))
+}
+
+fn residents_table(all: [Resident], long_term: Size) -> Text {
+  heading = "{wording.residents_heading(all.size, long_term)}\n"
+  if all.is_empty() { return heading }
+
+  labels: List<Text> = ["Animal", "Species", "Age", "Home"]
+  figures = ["Waited"] + horizons.map(days => "Next {days} days") + ["Median ahead", "Based on"]
+  var rows: List<List<Text>> = [labels + figures]
+  for resident in all {
+    guest = resident.guest
+    var row: List<Text> = [guest.title(), guest.species, guest.age.label, guest.stay.home]
+    row.push(wording.days(guest.stay.days))
+    row.extend(resident.chances.map(chance => wording.percent(chance)))
+    row.push(wording.median(resident.median_ahead))
+    row.push(wording.evidence(resident.longer_stays))
+    rows.push(row)
+  }
+
+  heading + unicode.format_table(rows, labels.map(_ => Align.left) + figures.map(_ => Align.right))
 }

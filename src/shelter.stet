@@ -15,6 +15,10 @@ pub table Age | label: Str {
 // later one would move the longest waits into the older groups.
 pub data Guest { id: Text, name: Text, species: Text, age: Age, stay: Stay }
 
+pub fn Guest.title(self) -> Text {
+  if @name.is_empty() { @id } else { "{@id} {@name}" }
+}
+
 fn age_on(date: Date, born: Date?) -> Age {
   years = (born else return :unknown).months_until(date) / 12
   if years < 1 { :young } else if years < 8 { :adult } else { :senior }
