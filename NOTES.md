@@ -23,7 +23,7 @@
 5. A median wait is printed only if the adoption curve reaches one half, and it's the first day
    that the curve does.
 6. Records that contradict each other are reported by line. They're never guessed at or dropped.
-7. No estimate reaches beyond the longest stay on record.
+7. No estimate reaches beyond a group's longest stay while that animal is still waiting.
 
 ## Other rules
 - Waits are counted up to the latest record that isn't in the future, unless the user gives a date.

@@ -103,19 +103,29 @@ pub fn Curve.new(all: [Stay]) -> Curve {
   Curve { days, whole, parts }
 }
 
-// Returns the share with this outcome by the end of `day`, or none if no stay has lasted that long.
+// Returns the day of the curve whose figures hold on `day`. Once everyone has left, they're final.
+// But if the longest stay is still going, nothing is known of the days after it.
+fn Curve.known_day(self, day: Int) -> Size? {
+  require day >= 0
+
+  if day < @days.size { return day }
+  last = try @days.last()
+  if last.leaving.sum() == last.in_care { @days.size - 1 } else { none }
+}
+
+// Returns the share with this outcome by the end of `day`, if the records reach that far.
 pub fn Curve.share(self, outcome: Outcome, day: Size) -> Share? {
-  claim (result is none) == (day >= @days.size)
-  claim if result is some(share) {
-    rounds_down_to(@parts[day].left[Int(outcome)].value(), @whole.value(), share)
+  claim (result is none) == (@known_day(day) is none)
+  claim if result is some(share) and @known_day(day) is some(known) {
+    rounds_down_to(@parts[known].left[Int(outcome)].value(), @whole.value(), share)
   }
 
   // What's shown never disagrees with the median.
-  claim if outcome == :adopted and result is some(share) {
-    (share >= half) == @is_half_adopted(day)
+  claim if outcome == :adopted and day < @days.size {
+    result is some(share) and (share >= half) == @is_half_adopted(day)
   }
 
-  share_of((try @parts.get(day)).left[Int(outcome)], @whole)
+  share_of(@parts[try @known_day(day)].left[Int(outcome)], @whole)
 }
 
 spec fn Curve.is_half_adopted(self, day: Int) -> Bool {
@@ -137,15 +147,15 @@ pub fn Curve.longer_stays(self, waited: Size) -> Size {
 }
 
 // Of the animals still in care at the end of day `waited`, returns the share that's adopted in the
-// next `more` days, or none if no stay has lasted that long.
+// next `more` days, if the records reach that far.
 pub fn Curve.share_ahead(self, waited: Size, more: Size) -> Share? {
-  require more > 0
-  claim (result is none) == (waited + more >= @days.size)
-  claim if result is some(share) {
-    rounds_down_to(@adopted_ahead(waited, more), @parts[waited].in_care.value(), share)
+  require waited < @days.size
+  claim (result is none) == (@known_day(waited + more) is none)
+  claim if result is some(share) and @known_day(waited + more) is some(known) {
+    rounds_down_to(@adopted_ahead(waited, known - waited), @parts[waited].in_care.value(), share)
   }
 
-  later = try @parts.get(waited + more)
+  later = @parts[try @known_day(waited + more)]
   now = @parts[waited]
   share_of(later.adopted().sub(now.adopted()), now.in_care)
 }

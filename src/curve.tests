@@ -24,6 +24,12 @@ test "an animal that was transferred has no chance left" {
   expect shares(curve, :adopted) == [0, 0, 3333]
 }
 
+test "once everyone has left, the shares hold for every later day" {
+  finished = stays_of([(1, :adopted), (1, none), (2, :died)])
+  expect Curve(finished).share(:adopted, 365) == 3333
+  expect Curve(finished + stays_of([(2, none)])).share(:adopted, 3) is none
+}
+
 test "exactly one half is enough for a median, and just under isn't" {
   adoptions = each(1..60)
   adopted = stays_of(List.filled_by(adoptions, day => (day, some(Outcome.adopted))))
