@@ -85,6 +85,7 @@ pub type Curve { pub readonly days: List<Day>, whole: Integer, parts: List<Froze
 
 pub fn Curve.new(all: [Stay]) -> Curve {
   claim result.days == census.by_day(all)
+  claim every day: Size { result.remaining(day) == all.count(stay => stay.days >= day) }
 
   days = census.by_day(all)
   whole = common_denominator(days)
@@ -103,6 +104,11 @@ pub fn Curve.new(all: [Stay]) -> Curve {
   Curve { days, whole, parts }
 }
 
+// Counts the stays that have lasted at least until `day`.
+pub fn Curve.remaining(self, day: Size) -> Size {
+  if day < @days.size { @days[day].in_care } else { 0 }
+}
+
 // Returns the day of the curve whose figures hold on `day`. Once everyone has left, they're final.
 // But if the longest stay is still going, nothing is known of the days after it.
 fn Curve.known_day(self, day: Int) -> Size? {
@@ -112,6 +118,8 @@ fn Curve.known_day(self, day: Int) -> Size? {
   last = try @days.last()
   if last.leaving.sum() == last.in_care { @days.size - 1 } else { none }
 }
+
+pub fn Curve.reaches(self, day: Size) -> Bool { @known_day(day) is not none }
 
 // Returns the share with this outcome by the end of `day`, if the records reach that far.
 pub fn Curve.share(self, outcome: Outcome, day: Size) -> Share? {
@@ -139,11 +147,6 @@ pub fn Curve.median(self) -> Size? {
 
   target = half_of(@whole)
   @parts.find_where(parts => parts.adopted().compare(target) >= 0)
-}
-
-// Counts the stays that lasted more than `waited` days. They're all that's known of the wait ahead.
-pub fn Curve.longer_stays(self, waited: Size) -> Size {
-  if waited + 1 < @days.size { @days[waited + 1].in_care } else { 0 }
 }
 
 // Of the animals still in care at the end of day `waited`, returns the share that's adopted in the

@@ -79,7 +79,7 @@ test "the wait ahead is estimated from the longer stays alone" (
     all.filter(stay => stay.days > waited).map(stay => Stay { ..stay, days: stay.days - waited })
   curve = Curve(all)
   ahead = Curve(longer)
-  expect curve.longer_stays(waited) == longer.size
+  expect curve.remaining(waited + 1) == longer.size
   expect curve.median_ahead(waited) == ahead.median()
   for more in 1..=13 {
     expect curve.share_ahead(waited, more) == ahead.share(:adopted, more)

@@ -4,6 +4,8 @@ import io
 import system
 import time { Date }
 import zone
+import ./chart
+import ./plot
 import ./records { Animal }
 import ./report
 import ./shelter
@@ -11,12 +13,18 @@ import ./shelter
 // Estimates how long foster animals wait for adoption, from a CSV file of their records.
 data Options {
   file: cli.FileOrDash,
+  chart: cli.File?,      // save the chart here, as SVG
+  days: plot.LastDay?,   // end the chart's axis on this day, and not after the longest stay
   as_of: Date?,          // count up to this date, and not the latest one in the records
   long_term: Size = 90,  // list the animals that have waited this long
 }
 
 Options is cli.Cli {
-  file as "RECORDS", as_of as "--as-of DATE", long_term as "--long-term DAYS"
+  file as "RECORDS",
+  chart as "--chart FILE",
+  days as "--days DAYS",
+  as_of as "--as-of DATE",
+  long_term as "--long-term DAYS"
 }
 
 const exit_bad_records: u8 = 1
@@ -40,6 +48,14 @@ fn warn_of_later_records(animals: [Animal], as_of: Date) {
   )
 }
 
+fn save(path: Path, contents: Str, input: Path?) {
+  if input is some(source) and io.is_same_file(source, path) {
+    fail cli.invalid("how-long", "saving there would overwrite the records")
+  }
+
+  io.save_or_print(path, add => add(contents))
+}
+
 fn run(options: Options) {
   input = io.reader_or_stdin(options.file.path()).read_all()
   animals = records.parse(records.decode(input))
@@ -47,7 +63,13 @@ fn run(options: Options) {
   warn_of_later_records(animals, as_of)
   guests = shelter.guests(animals, as_of)
   if guests.is_empty() { fail NoStays {} }
-  io.write_stdout(report.text(shelter.groups(guests), as_of, options.long_term))
+
+  groups = shelter.groups(guests)
+  if options.chart is some(file) {
+    save(file.path(), chart.draw(groups, as_of, options.days), options.file.path())
+  }
+
+  io.write_stdout(report.text(groups, as_of, options.long_term))
 }
 
 fn complain(message: Str) { Log.line("how-long: {system.unquoted_line(message)}") }

@@ -1,6 +1,6 @@
 // These tests run the real main on a simulated machine.
 import time
-import server/scenarios { CommandResult, run_command }
+import server/scenarios { CommandResult, read_file, run_command }
 
 const header = "animal,date,event,species,born,name,home\n"
 
@@ -123,5 +123,16 @@ test "long-term residents are listed with the wait ahead, longest first" with sc
 
     expect summary("--long-term 91").has("1 animal has been waiting for 91 days or more")
     expect run_command("in.csv --long-term -1").exit_code == 2
+  })
+}
+
+test "the chart is saved, but never over the records" with scenarios {
+  rows = "A,2025-01-01,intake,cat,,,\n"
+  with_records(rows, () => {
+    expect run_command("in.csv --chart out.svg") == run_command("in.csv")
+    expect read_file("out.svg") is some(picture) and picture.starts_with("<svg ")
+    expect run_command("in.csv --chart out.svg --days 0").exit_code == 2
+    expect run_command("in.csv --chart ./in.csv").exit_code == 2
+    expect read_file("in.csv") == header + rows
   })
 }

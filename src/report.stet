@@ -10,7 +10,7 @@ const milestones = [30, 90, 180, 365]
 
 pub fn text(groups: [Group], as_of: Date, long_term: Size) -> Text {
   total = groups.sum(group => group.guests.size)
-  heading = "{total.with_noun("stay", "stays")} as of {as_of}\n"
+  heading = "{wording.stays(total)} as of {as_of}\n"
   waiting = residents_table(residents.find(groups, long_term), long_term)
   [heading, counts_table(groups), chances_table(groups), waiting].join("\n")
 }

@@ -19,7 +19,7 @@ pub fn find(groups: [Group], long_term: Size) -> List<Resident> {
         guest,
         chances: horizons.map(days => group.curve.share_ahead(waited, days)),
         median_ahead: group.curve.median_ahead(waited),
-        longer_stays: group.curve.longer_stays(waited),
+        longer_stays: group.curve.remaining(waited + 1),
       })
     }
   }

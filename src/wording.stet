@@ -3,6 +3,8 @@ import ./curve { Share, everyone }
 
 pub fn days(count: Size) -> Text { count.with_noun("day", "days") }
 
+pub fn stays(count: Size) -> Text { count.with_noun("stay", "stays") }
+
 // Rounds down, so that a curve with no median never shows 50%.
 pub fn percent(share: Share?) -> Text { "{(share else return "-") * 100 / everyone}%" }
 
@@ -11,15 +13,15 @@ pub fn median(day: Size?) -> Text { days(day else return "not reached") }
 const few_stays = 10
 
 // Says how many stays an estimate comes from, with a warning if one more could swing it.
-pub fn evidence(stays: Size) -> Text {
-  counted = stays.with_noun("stay", "stays")
-  if stays == 0 { "no stays" } else if stays < few_stays { "only {counted}" } else { counted }
+pub fn evidence(count: Size) -> Text {
+  if count == 0 { return "no stays" }
+  if count < few_stays { "only {stays(count)}" } else { stays(count) }
 }
 
 pub fn residents_heading(count: Size, long_term: Size) -> Text {
   "{count.with_noun("animal has", "animals have")} been waiting for {days(long_term)} or more"
 }
 
-expect [0, 9, 10].map(stays => evidence(stays)) == ["no stays", "only 9 stays", "10 stays"]
+expect [0, 9, 10].map(count => evidence(count)) == ["no stays", "only 9 stays", "10 stays"]
 expect percent(4999) == "49%" and percent(5000) == "50%" and percent(none) == "-"
 expect median(0) == "0 days" and median(1) == "1 day" and median(none) == "not reached"

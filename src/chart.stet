@@ -1,0 +1,63 @@
+// Lays out the SVG chart, with a section for each species.
+import markup
+import time { Date }
+import unicode
+import ./adoption_panel
+import ./plot { LastDay, Plot }
+import ./shelter { Group }
+import ./svg
+import ./wording
+
+const title = "How long until adoption"
+const width = 1200.0
+const margin = 40.0
+
+// With no `last_day`, the axis covers the longest stay.
+pub fn draw(groups: [Group], as_of: Date, last_day: LastDay?) -> Text {
+  axis_end = last_day else whole_axis(groups)
+  var body = heading(groups, as_of), y = 130.0
+  for species in groups.chunks_by(group => group.species[..]) {
+    body.add(species_section(edit y, species, axis_end))
+  }
+
+  svg.document(width, y, title, body)
+}
+
+fn whole_axis(groups: [Group]) -> LastDay {
+  longest = groups.map(group => group.curve.days.size - 1).max() else 0
+  max(longest, 7).round_up(plot.tick_spacing(longest, adoption_panel.most_ticks))
+}
+
+fn heading(groups: [Group], as_of: Date) -> Html {
+  key = "A tick marks an animal that is still waiting, and a dot marks the median wait. "
+    + "Animals remaining are those whose stay has lasted at least that many days."
+  Html.join([
+    svg.text(margin, 58.0, "title", title),
+    svg.text(margin, 86.0, "strong", "{totals(groups)}, as of {as_of}"),
+    svg.text(margin, 108.0, "quiet", key),
+  ])
+}
+
+fn totals(groups: [Group]) -> Text {
+  waiting = groups.sum(group => group.count(none))
+  "{wording.stays(groups.sum(group => group.guests.size))}, {waiting.with_commas()} still waiting"
+}
+
+fn section_heading(y: F64, words: Str) -> Html {
+  rule = svg.path([(margin, y), (width - margin, y)], "grid")
+  "{rule}{svg.text(margin, y + 34.0, "heading", words)}"
+}
+
+// Draws from `y` down, and moves it to the section's end.
+fn species_section(edit y: F64, groups: [Group], last_day: LastDay) -> Html {
+  var out = section_heading(y, "{capitalized(groups[0].species)}: {totals(groups)}")
+  area = Plot { left: 190.0, top: y + 78.0, width: 540.0, height: 260.0, last_day }
+  out.add(adoption_panel.draw(area, groups))
+  y = area.bottom() + adoption_panel.table_height(groups) + 28.0
+  out
+}
+
+fn capitalized(name: Str) -> Text {
+  initial = unicode.first_graphemes(name, 1)
+  unicode.upper(initial) + name.trim_prefix(initial)
+}

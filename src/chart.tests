@@ -1,0 +1,69 @@
+import ./records
+import ./shelter
+
+const as_of = Date { year: 2025, month: 1, day: 31 }
+
+fn chart_of(rows: Str, last_day: LastDay? = none) -> Text {
+  animals = records.parse("animal,date,event,species\n{rows}")
+  draw(shelter.groups(shelter.guests(animals, as_of)), as_of, last_day)
+}
+
+// Returns what's between `open` and `close` in each element whose classes begin with `class`.
+fn found(picture: Str, class: Str, open: Str = ">", close: Str = "<") -> List<Text> {
+  picture.lines().filter(line => line.contains("class='{class}")).map(line => {
+    "{(line.cut_text(open).1 else panic("the element has that part")).cut_text(close).0}"
+  })
+}
+
+const three_cats = """
+  A,2025-01-01,intake,cat
+  A,2025-01-03,adoption,
+  B,2025-01-01,intake,cat
+  B,2025-01-05,transfer,
+  C,2025-01-25,intake,cat
+  C,2025-01-30,move,
+
+  """
+
+test "a curve steps up on an adoption's day, and stops at the longest wait" {
+  // Each day is 60 wide, from 190, and the shares run from 468 up to 208.
+  picture = chart_of(three_cats, 9)
+  expect found(picture, "curve", "points='", "'") == ["190,468 310,468 310,381.3 550,381.3"]
+  expect found(picture, "tick", "points='", "'") == ["550,376.3 550,386.3"]
+}
+
+test "a short axis cuts the curve off" {
+  picture = chart_of(three_cats, 1)
+  expect found(picture, "curve", "points='", "'") == ["190,468 730,468"]
+  expect found(picture, "tick").is_empty()
+}
+
+test "a median is only marked on a curve that reaches one half" {
+  expect found(chart_of(three_cats), "median").is_empty()
+  picture = chart_of(three_cats + "D,2025-01-01,intake,cat\nD,2025-01-04,adoption,", 9)
+  expect found(picture, "median", "cx='", "'") == ["370"]
+}
+
+type DayOfMonth = Int where 1 <= it <= 31
+type Ending = adoption | transfer | death | move
+
+test "the counts under the axis match the records" (more: List<(DayOfMonth, DayOfMonth, Ending)>) {
+  var rows = "first,2025-01-31,intake,cat\n", lengths: List<Int> = [0]
+  for id, (one, other, ending) in more {
+    (start, end) = (min(one, other), max(one, other))
+    rows.add("{id},2025-01-{start.zero_pad(2)},intake,cat\n")
+    rows.add("{id},2025-01-{end.zero_pad(2)},{ending.name},\n")
+    lengths.push(if ending == :move { 31 - start } else { end - start })
+  }
+
+  picture = chart_of(rows)
+  days = found(picture, "day").filter_map(label => label.to_int())
+  expect lengths.all(length => length <= days[days.size - 1])
+  expect found(picture, "count") == days.map(day => "{lengths.count(length => length >= day)}")
+  expect found(picture, "count", "x='", "'") == found(picture, "day", "x='", "'")
+}
+
+test "text from the records can't break the picture" {
+  expect found(chart_of("A,2025-01-01,intake,<b>&\u{1}"), "heading")[0]
+    == "&lt;b&gt;&amp;\u{fffd}: 1 stay, 1 still waiting"
+}
