@@ -3,6 +3,7 @@ import markup
 import time { Date }
 import unicode
 import ./adoption_panel
+import ./outcome_panel
 import ./plot { LastDay, Plot }
 import ./shelter { Group }
 import ./svg
@@ -53,7 +54,9 @@ fn species_section(edit y: F64, groups: [Group], last_day: LastDay) -> Html {
   var out = section_heading(y, "{capitalized(groups[0].species)}: {totals(groups)}")
   area = Plot { left: 190.0, top: y + 78.0, width: 540.0, height: 260.0, last_day }
   out.add(adoption_panel.draw(area, groups))
-  y = area.bottom() + adoption_panel.table_height(groups) + 28.0
+  out.add(outcome_panel.draw(780.0, area.top, groups, last_day))
+  height = max(area.height + adoption_panel.table_height(groups), outcome_panel.height(groups))
+  y = area.top + height + 28.0
   out
 }
 

@@ -44,6 +44,21 @@ test "a median is only marked on a curve that reaches one half" {
   expect found(picture, "median", "cx='", "'") == ["370"]
 }
 
+test "a median is only printed for a curve that reaches one half" {
+  expect found(chart_of(three_cats), "wait") == ["Median wait: not reached"]
+  picture = chart_of(three_cats + "D,2025-01-01,intake,cat\nD,2025-01-04,adoption,")
+  expect found(picture, "wait") == ["Median wait: 3 days"]
+}
+
+test "adoptions are stacked from the bottom, and other outcomes from the top" {
+  // Each day is 2 wide, from 780, and the shares run from 376 up to 270.
+  picture = chart_of(three_cats, 89)
+  expect found(picture, "band adopted", "points='", "'")
+    == ["780,376 784,376 784,340.7 792,340.7 792,376"]
+  expect found(picture, "band transferred", "points='", "'")
+    == ["780,270 788,270 788,305.3 792,305.3 792,270"]
+}
+
 type DayOfMonth = Int where 1 <= it <= 31
 type Ending = adoption | transfer | death | move
 

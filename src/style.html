@@ -5,6 +5,7 @@ text, polyline, circle { fill: currentColor }
 .title { font-size: 28px; font-weight: bold }
 .heading { font-size: 19px; font-weight: bold }
 .strong { font-weight: bold }
+.small { font-size: 11px }
 .quiet { color: #6b6a66 }
 .middle { text-anchor: middle }
 .end { text-anchor: end }
@@ -18,4 +19,9 @@ text, polyline, circle { fill: currentColor }
 .adult { color: #0068a8 }
 .senior { color: #a23a7c }
 .unknown { color: #55555e }
+.adopted { color: #5cb28c }
+.returned { color: #e9c46a }
+.transferred { color: #97aed0 }
+.died { color: #55555e }
+.in-care { color: #ece7dd }
 </style>
