@@ -1,10 +1,12 @@
-// Lays out the SVG chart, with a section for each species.
+// Lays out the SVG chart, with a section for each species and one for the long-term residents.
 import markup
 import time { Date }
 import unicode
 import ./adoption_panel
 import ./outcome_panel
 import ./plot { LastDay, Plot }
+import ./resident_panel
+import ./residents
 import ./shelter { Group }
 import ./svg
 import ./wording
@@ -14,13 +16,14 @@ const width = 1200.0
 const margin = 40.0
 
 // With no `last_day`, the axis covers the longest stay.
-pub fn draw(groups: [Group], as_of: Date, last_day: LastDay?) -> Text {
+pub fn draw(groups: [Group], as_of: Date, long_term: Size, last_day: LastDay?) -> Text {
   axis_end = last_day else whole_axis(groups)
   var body = heading(groups, as_of), y = 130.0
   for species in groups.chunks_by(group => group.species[..]) {
     body.add(species_section(edit y, species, axis_end))
   }
 
+  body.add(residents_section(edit y, groups, long_term))
   svg.document(width, y, title, body)
 }
 
@@ -31,7 +34,7 @@ fn whole_axis(groups: [Group]) -> LastDay {
 
 fn heading(groups: [Group], as_of: Date) -> Html {
   key = "A tick marks an animal that is still waiting, and a dot marks the median wait. "
-    + "Animals remaining are those whose stay has lasted at least that many days."
+    + "Animals remaining are those whose stay has lasted at least that many days. Ages are on arrival."
   Html.join([
     svg.text(margin, 58.0, "title", title),
     svg.text(margin, 86.0, "strong", "{totals(groups)}, as of {as_of}"),
@@ -57,6 +60,19 @@ fn species_section(edit y: F64, groups: [Group], last_day: LastDay) -> Html {
   out.add(outcome_panel.draw(780.0, area.top, groups, last_day))
   height = max(area.height + adoption_panel.table_height(groups), outcome_panel.height(groups))
   y = area.top + height + 28.0
+  out
+}
+
+fn residents_section(edit y: F64, groups: [Group], long_term: Size) -> Html {
+  found = residents.find(groups, long_term)
+  var out = section_heading(y, wording.residents_heading(found.size, long_term))
+  y += 58.0
+  if found.is_empty() { return out }
+
+  key = "{wording.residents_key} A dash means that the records don't reach that far."
+  out.add(svg.text(margin, y, "quiet", key))
+  out.add(resident_panel.draw(margin, y + 32.0, found))
+  y += 32.0 + resident_panel.height(found) + margin
   out
 }
 

@@ -5,7 +5,7 @@ const as_of = Date { year: 2025, month: 1, day: 31 }
 
 fn chart_of(rows: Str, last_day: LastDay? = none) -> Text {
   animals = records.parse("animal,date,event,species\n{rows}")
-  draw(shelter.groups(shelter.guests(animals, as_of)), as_of, last_day)
+  draw(shelter.groups(shelter.guests(animals, as_of)), as_of, 5, last_day)
 }
 
 // Returns what's between `open` and `close` in each element whose classes begin with `class`.
@@ -57,6 +57,16 @@ test "adoptions are stacked from the bottom, and other outcomes from the top" {
     == ["780,376 784,376 784,340.7 792,340.7 792,376"]
   expect found(picture, "band transferred", "points='", "'")
     == ["780,270 788,270 788,305.3 792,305.3 792,270"]
+}
+
+test "each long-term resident has a row, with a bar for a median ahead" {
+  picture = chart_of(
+    three_cats + "D,2025-01-01,intake,cat\nD,2025-01-21,adoption,\nE,2025-01-01,intake,cat"
+  )
+  expect found(picture, "animal") == ["E", "C"]
+  expect found(picture, "figure").join("|")
+    == "30 days|-|-|not reached|no stays|6 days|-|-|14 days|only 2 stays"
+  expect found(picture, "ahead").size == 1
 }
 
 type DayOfMonth = Int where 1 <= it <= 31

@@ -66,7 +66,8 @@ fn run(options: Options) {
 
   groups = shelter.groups(guests)
   if options.chart is some(file) {
-    save(file.path(), chart.draw(groups, as_of, options.days), options.file.path())
+    picture = chart.draw(groups, as_of, options.long_term, options.days)
+    save(file.path(), picture, options.file.path())
   }
 
   io.write_stdout(report.text(groups, as_of, options.long_term))

@@ -114,8 +114,9 @@ test "long-term residents are listed with the wait ahead, longest first" with sc
     D,2025-12-31,adoption,,,,
     """
   with_records(rows, () => {
-    expect summary().last_items(4) == [
+    expect summary().last_items(5) == [
       "2 animals have been waiting for 90 days or more",
+      "Chances of adoption come from the longer stays of the same species and age.",
       "Animal|Species|Age|Home|Waited|Next 30 days|Next 90 days|Median ahead|Based on",
       "B|cat|age unknown|Kim|364 days|-|-|not reached|no stays",
       "A Miso|cat|age unknown|Ortiz|90 days|0%|50%|61 days|only 2 stays",

@@ -1,7 +1,7 @@
 // The summary that the command prints.
 import time { Date }
 import unicode { Align }
-import ./residents { Resident, horizons }
+import ./residents { Resident }
 import ./shelter { Group }
 import ./stays { Outcome }
 import ./wording
@@ -46,17 +46,14 @@ fn residents_table(all: [Resident], long_term: Size) -> Text {
   if all.is_empty() { return heading }
 
   labels: List<Text> = ["Animal", "Species", "Age", "Home"]
-  figures = ["Waited"] + horizons.map(days => "Next {days} days") + ["Median ahead", "Based on"]
+  figures = residents.figure_headings()
   var rows: List<List<Text>> = [labels + figures]
   for resident in all {
     guest = resident.guest
-    var row: List<Text> = [guest.title(), guest.species, guest.age.label, guest.stay.home]
-    row.push(wording.days(guest.stay.days))
-    row.extend(resident.chances.map(chance => wording.percent(chance)))
-    row.push(wording.median(resident.median_ahead))
-    row.push(wording.evidence(resident.longer_stays))
-    rows.push(row)
+    who: List<Text> = [guest.title(), guest.species, guest.age.label, guest.stay.home]
+    rows.push(who + resident.figures())
   }
 
-  heading + unicode.format_table(rows, labels.map(_ => Align.left) + figures.map(_ => Align.right))
+  alignments = labels.map(_ => Align.left) + figures.map(_ => Align.right)
+  "{heading}{wording.residents_key}\n{unicode.format_table(rows, alignments)}"
 }

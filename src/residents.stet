@@ -1,9 +1,10 @@
 // Finds the long-term residents, and estimates the wait ahead of each from its own group's curve.
 import ./curve { Share }
 import ./shelter { Group, Guest }
+import ./wording
 
 // How many days ahead the chance of adoption is estimated.
-pub const horizons: [Size] = [30, 90]
+const horizons: [Size] = [30, 90]
 
 // `chances` has an item for each of `horizons`.
 pub data Resident { guest: Guest, chances: List<Share?>, median_ahead: Size?, longer_stays: Size }
@@ -26,4 +27,14 @@ pub fn find(groups: [Group], long_term: Size) -> List<Resident> {
 
   found.sort_by(resident => (-resident.guest.stay.days, resident.guest.id[..]))
   found
+}
+
+pub fn figure_headings() -> List<Text> {
+  ["Waited"] + horizons.map(days => "Next {days} days") + ["Median ahead", "Based on"]
+}
+
+pub fn Resident.figures(self) -> List<Text> {
+  [wording.days(@guest.stay.days)]
+    + @chances.map(chance => wording.percent(chance))
+    + [wording.median(@median_ahead), wording.evidence(@longer_stays)]
 }

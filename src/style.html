@@ -15,6 +15,7 @@ text, polyline, circle { fill: currentColor }
 .curve { stroke-width: 2.2 }
 .tick { stroke-width: 1.2 }
 .median { stroke: #fffdf9; stroke-width: 1.5 }
+.ahead { opacity: 0.3 }
 .young { color: #c96400 }
 .adult { color: #0068a8 }
 .senior { color: #a23a7c }

@@ -18,6 +18,9 @@ pub fn evidence(count: Size) -> Text {
   if count < few_stays { "only {stays(count)}" } else { stays(count) }
 }
 
+pub const residents_key =
+  "Chances of adoption come from the longer stays of the same species and age."
+
 pub fn residents_heading(count: Size, long_term: Size) -> Text {
   "{count.with_noun("animal has", "animals have")} been waiting for {days(long_term)} or more"
 }
