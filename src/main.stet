@@ -5,6 +5,7 @@ import system
 import time { Date }
 import zone
 import ./chart
+import ./daily
 import ./plot
 import ./records { Animal }
 import ./report
@@ -15,6 +16,7 @@ data Options {
   file: cli.FileOrDash,
   chart: cli.File?,      // save the chart here, as SVG
   days: plot.LastDay?,   // end the chart's axis on this day, and not after the longest stay
+  daily: cli.File?,      // save each day's counts and shares here, as CSV
   as_of: Date?,          // count up to this date, and not the latest one in the records
   long_term: Size = 90,  // list the animals that have waited this long
 }
@@ -23,6 +25,7 @@ Options is cli.Cli {
   file as "RECORDS",
   chart as "--chart FILE",
   days as "--days DAYS",
+  daily as "--daily FILE",
   as_of as "--as-of DATE",
   long_term as "--long-term DAYS"
 }
@@ -48,9 +51,11 @@ fn warn_of_later_records(animals: [Animal], as_of: Date) {
   )
 }
 
-fn save(path: Path, contents: Str, input: Path?) {
-  if input is some(source) and io.is_same_file(source, path) {
-    fail cli.invalid("how-long", "saving there would overwrite the records")
+fn save(path: Path, contents: Str, in_use: [Path?]) {
+  for other in in_use {
+    if other is some(used) and io.is_same_file(used, path) {
+      fail cli.invalid("how-long", "the records, --chart and --daily each need their own file")
+    }
   }
 
   io.save_or_print(path, add => add(contents))
@@ -67,7 +72,11 @@ fn run(options: Options) {
   groups = shelter.groups(guests)
   if options.chart is some(file) {
     picture = chart.draw(groups, as_of, options.long_term, options.days)
-    save(file.path(), picture, options.file.path())
+    save(file.path(), picture, [options.file.path()])
+  }
+
+  if options.daily is some(file) {
+    save(file.path(), daily.sheet(groups), [options.file.path(), options.chart?.path()])
   }
 
   io.write_stdout(report.text(groups, as_of, options.long_term))

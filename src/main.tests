@@ -1,6 +1,6 @@
 // These tests run the real main on a simulated machine.
 import time
-import server/scenarios { CommandResult, read_file, run_command }
+import server/scenarios { CommandResult, read_file, read_file_bytes, run_command }
 
 const header = "animal,date,event,species,born,name,home\n"
 
@@ -135,5 +135,30 @@ test "the chart is saved, but never over the records" with scenarios {
     expect run_command("in.csv --chart out.svg --days 0").exit_code == 2
     expect run_command("in.csv --chart ./in.csv").exit_code == 2
     expect read_file("in.csv") == header + rows
+  })
+}
+
+test "the daily figures account for every stay, and overwrite no other file" with scenarios {
+  rows = """
+    A,2025-01-01,intake,cat,,,
+    A,2025-01-01,transfer,,,,
+    B,2025-01-01,intake,cat,,,
+    B,2025-01-03,adoption,,,,
+    C,2025-01-02,intake,cat,,,
+    """
+  with_records(rows, () => {
+    expect run_command("in.csv --daily out.csv") == run_command("in.csv")
+    expect read_file("out.csv") is some(sheet)
+      and sheet.lines() == [
+        "species,age,day,remaining,adopted,returned,transferred,died,waiting,share_adopted,share_returned,share_transferred,share_died",
+        "cat,age unknown,0,3,0,0,1,0,0,0.0000,0.0000,0.3333,0.0000",
+        "cat,age unknown,1,2,0,0,0,0,1,0.0000,0.0000,0.3333,0.0000",
+        "cat,age unknown,2,1,1,0,0,0,0,0.6666,0.0000,0.3333,0.0000",
+      ]
+
+    expect read_file_bytes("out.csv") is some(saved) and saved.starts_with("\u{feff}")
+    expect run_command("in.csv --daily in.csv").exit_code == 2
+    expect read_file("in.csv") == header + rows
+    expect run_command("in.csv --daily out --chart out").exit_code == 2
   })
 }
