@@ -4,7 +4,7 @@ import ./curve { Curve, everyone }
 import ./stays { Outcome }
 import ./svg
 
-pub type LastDay = Size where it >= 1
+pub type LastDay = Int where 1 <= it <= Size.largest()
 
 pub data Plot { left: F64, top: F64, width: F64, height: F64, last_day: LastDay }
 
