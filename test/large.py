@@ -1,0 +1,82 @@
+#!/usr/bin/env python3
+"""Runs the built program on 100,000 animals, and checks the chart's counts and medians, and each
+day's shares, against the stays that the records were made from."""
+import csv
+import os
+import random
+import subprocess
+from collections import Counter, defaultdict
+from datetime import date, timedelta
+from fractions import Fraction
+from xml.etree import ElementTree
+
+AS_OF = date(2025, 12, 31)
+SPECIES = ["cat", "dog"]
+DAYS_OLD = {"under 1 year": 100, "1 to 7 years": 1000, "8 years and up": 4000}
+OUTCOMES = {"adoption": "adopted", "return": "returned", "transfer": "transferred", "death": "died"}
+
+
+def make_records():
+    """Writes in.csv, and returns how many stays of each group have each length and last event."""
+    rng = random.Random(1)
+    groups = defaultdict(Counter)
+    rows = []
+    for animal in range(100_000):
+        species, age = rng.choice(SPECIES), rng.choice(list(DAYS_OLD))
+        seen, length = rng.randrange(3650), int(rng.expovariate(1 / 150))
+        # Too few of the oldest are adopted for them to have a median.
+        [ending] = rng.choices(list(OUTCOMES), [2 if age == "8 years and up" else 9, 1, 1, 1])
+        start = AS_OF - timedelta(seen)
+        born = start - timedelta(DAYS_OLD[age])
+        for day, event in [(0, "intake"), (rng.randint(0, length), "move"), (length, ending)]:
+            rows.append((animal, start + timedelta(day), event, species, born))
+        groups[species, age][(length, ending) if length <= seen else (seen, None)] += 1
+
+    with open("in.csv", "w", newline="") as file:
+        writer = csv.writer(file)
+        writer.writerow(["animal", "date", "event", "species", "born"])
+        writer.writerows(sorted(rows, key=lambda row: row[1], reverse=True))
+    return groups
+
+
+def remaining(stays, day):
+    return sum(count for (length, _), count in stays.items() if length >= day)
+
+
+def shares_by_day(stays):
+    days, shares = [], dict.fromkeys(OUTCOMES, Fraction(0))
+    for day in range(max(length for length, _ in stays) + 1):
+        each = (1 - sum(shares.values())) / remaining(stays, day)
+        shares = {event: share + each * stays[day, event] for event, share in shares.items()}
+        days.append(shares)
+    return days
+
+
+groups = make_records()
+options = ["--chart", "out.svg", "--daily", "out.csv", "--as-of", str(AS_OF)]
+subprocess.run([os.environ["PROGRAM"], "in.csv", *options], check=True, stdout=subprocess.DEVNULL)
+
+texts = defaultdict(list)
+for element in ElementTree.parse("out.svg").iter("{http://www.w3.org/2000/svg}text"):
+    texts[element.get("class").split()[0]].append((element.text or "").replace(",", ""))
+with open("out.csv", encoding="utf-8-sig", newline="") as file:
+    sheet = {(row["species"], row["age"], int(row["day"])): row for row in csv.DictReader(file)}
+
+ticks = sorted({int(day) for day in texts["day"]})
+counts, medians = [], []
+for species in SPECIES:
+    for age in DAYS_OLD:
+        stays = groups[species, age]
+        counts += [str(remaining(stays, day)) for day in ticks]
+        curve = shares_by_day(stays)
+        reached = [day for day, shares in enumerate(curve) if 2 * shares["adoption"] >= 1]
+        medians.append("Median wait: " + (f"{reached[0]} days" if reached else "not reached"))
+        for day, shares in enumerate(curve):
+            row = sheet.pop((species, age, day))
+            for event, outcome in OUTCOMES.items():
+                rounded_off = shares[event] - Fraction(row["share_" + outcome])
+                assert 0 <= rounded_off < Fraction(1, 10_000), row
+
+assert not sheet, "the sheet has days that no stay reached"
+assert ticks and texts["count"] == counts, (texts["count"], counts)
+assert texts["wait"] == medians, (texts["wait"], medians)
