@@ -32,3 +32,11 @@
 - An intake after an adoption, a return or a transfer starts a new stay. Nothing follows a death.
 - Shares are rounded down, so 50% is only shown once a curve has reached one half.
 - An estimate of the wait ahead is marked "only" if it comes from fewer than 10 stays.
+- An animal that leaves on a day still counts as remaining on that day, and so does one whose wait
+  so far is exactly that long.
+- Once everyone in a group has left, its shares hold for all later days.
+- Animals with no birth date form their own group, "age unknown". Case doesn't matter in a species,
+  but it does in an animal's id.
+- In the daily CSV, the outcomes' counts are for that day alone, `waiting` is those whose wait so
+  far ends on it, and the shares are totals up to its end.
+- The chart and the daily CSV are never saved over the named records file, or over each other.
