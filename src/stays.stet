@@ -56,12 +56,72 @@ pub fn join(events: [Event], as_of: Date) -> List<Stay> {
       == events.count(event => event.kind == :adoption and days_between(event.date, as_of) >= 0)
   }
 
+  // No stay is lost, doubled or made up, and each has the start, length and outcome on record.
+  claim if succeeds { result.map(stay => stay.span()) == on_record(events, as_of) }
+
+  // An animal is waiting once if it has come more often than it has gone, and otherwise not at all.
+  claim if succeeds {
+    every at, stay in result {
+      (stay.outcome is none) == (at == result.size - 1 and turns(events, as_of).size % 2 == 1)
+    }
+  }
+
   var stays = List<Stay>()
-  for event in events {
+  for at, event in events {
+    invariant are_paired(stays, turns(events[..at], as_of), as_of)
+
     if days_between(event.date, as_of) >= 0 { apply(edit stays, event, as_of) }
   }
 
   stays
+}
+
+// Two histories that differ only in their moves have the same stays.
+pub proof fn moves_change_no_stay(one: [Event], other: [Event], as_of: Date) {
+  require one.filter(event => event.kind != :move) == other.filter(event => event.kind != :move)
+
+  claim if join(one, as_of) returns these and join(other, as_of) returns those {
+    these.map(stay => stay.span()) == those.map(stay => stay.span())
+  }
+}
+
+// All of a stay that the estimates use, which is all but its home.
+pub spec data Span { start: Date, days: Int, outcome: Outcome? }
+
+pub spec fn Stay.span(self) -> Span { Span { start: @start, days: @days, outcome: @outcome } }
+
+// An animal's comings and goings up to `as_of`. A move is neither.
+pub spec fn turns(events: [Event], as_of: Date) -> [Event] {
+  events.filter(event => event.kind != :move).filter(event => days_between(event.date, as_of) >= 0)
+}
+
+// The stays that the records describe. An animal comes and goes by turns, so each pair of turns is
+// a stay, and one that's left over is a stay that's still going.
+pub spec fn on_record(events: [Event], as_of: Date) -> [Span] {
+  all = turns(events, as_of)
+  range_list(0, (all.size + 1) / 2).map(pair => span_from(all, 2 * pair, as_of))
+}
+
+// This doesn't call `outcome_of`, so that a slip there can't pass for right.
+spec fn span_from(all: [Event], at: Int, as_of: Date) -> Span {
+  start = all.get(at)?.date else as_of
+  going = all.get(at + 1)
+    else return Span { start, days: days_between(start, as_of), outcome: none }
+  outcome: Outcome? = match going.kind {
+    :adoption => :adopted
+    :returning => :returned
+    :transfer => :transferred
+    :death => :died
+    :intake | :move => none
+  }
+
+  Span { start, days: days_between(start, going.date), outcome }
+}
+
+spec fn are_paired(stays: [Stay], all: [Event], as_of: Date) -> Bool {
+  stays.size == (all.size + 1) / 2
+    and (every at, stay in stays { stay.span() == span_from(all, 2 * at, as_of) })
+    and (every at, stay in stays { (stay.outcome is none) == (2 * at + 1 == all.size) })
 }
 
 spec fn is_backed_by(stay: Stay, events: [Event], as_of: Date) -> Bool {
