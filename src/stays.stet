@@ -66,9 +66,20 @@ pub fn join(events: [Event], as_of: Date) -> List<Stay> {
     }
   }
 
+  // A history is refused just when it can't have happened, by the line of the first event at fault.
+  claim succeeds == is_possible(events, as_of)
+  claim if fails Problem(problem) {
+    any at, event in events {
+      problem.line == event.line
+        and is_possible(events[..at], as_of)
+        and not can_follow(events[..at], event, as_of)
+    }
+  }
+
   var stays = List<Stay>()
   for at, event in events {
     invariant are_paired(stays, turns(events[..at], as_of), as_of)
+    invariant is_possible(events[..at], as_of)
 
     if days_between(event.date, as_of) >= 0 { apply(edit stays, event, as_of) }
   }
@@ -116,6 +127,22 @@ spec fn span_from(all: [Event], at: Int, as_of: Date) -> Span {
   }
 
   Span { start, days: days_between(start, going.date), outcome }
+}
+
+pub spec fn is_possible(events: [Event], as_of: Date) -> Bool {
+  every at, event in events { can_follow(events[..at], event, as_of) }
+}
+
+// An event after `as_of` is left out, so it contradicts nothing.
+spec fn can_follow(earlier: [Event], event: Event, as_of: Date) -> Bool {
+  if days_between(event.date, as_of) < 0 { return true }
+  all = turns(earlier, as_of)
+  if all.size % 2 == 1 { return event.kind != :intake }
+  match all.last()?.kind {
+    some(:death) => false
+    some(:adoption) => event.kind is :intake | :returning
+    else => event.kind == :intake
+  }
 }
 
 spec fn are_paired(stays: [Stay], all: [Event], as_of: Date) -> Bool {
