@@ -20,8 +20,21 @@ pub fn Guest.title(self) -> Text {
 }
 
 fn age_on(date: Date, born: Date?) -> Age {
+  claim result == age_by_birthdays(date, born)
+
   years = (born else return :unknown).months_until(date) / 12
   if years < 1 { :young } else if years < 8 { :adult } else { :senior }
+}
+
+spec fn age_by_birthdays(date: Date, born: Date?) -> Age {
+  birth = born else return :unknown
+  if has_turned(8, birth, date) { return :senior }
+  if has_turned(1, birth, date) { :adult } else { :young }
+}
+
+spec fn has_turned(years: Int, born: Date, date: Date) -> Bool {
+  if date.year != born.year + years { return date.year > born.year + years }
+  if date.month != born.month { date.month > born.month } else { date.day >= born.day }
 }
 
 // Returns the date of the latest record that isn't in the future. Nothing says that an animal was
@@ -41,15 +54,52 @@ pub fn lines_after(animals: [Animal], as_of: Date) -> List<Int> {
     .sorted()
 }
 
+// All of a guest that decides where it's counted, and how.
+pub spec data Entry { id: Text, species: Text, age: Age, span: stays.Span }
+
+pub spec fn Guest.entry(self) -> Entry {
+  Entry { id: @id, species: @species, age: @age, span: @stay.span() }
+}
+
+pub spec fn entries_of(animal: Animal, as_of: Date) -> [Entry] {
+  stays.on_record(animal.events, as_of).map(span => {
+    Entry {
+      id: animal.id,
+      species: animal.species,
+      age: age_by_birthdays(span.start, animal.born),
+      span,
+    }
+  })
+}
+
 pub fn guests(animals: [Animal], as_of: Date) -> List<Guest> {
+  // Each stay on record is here once, with its own animal's species and its age on arrival.
+  claim if succeeds {
+    result.map(guest => guest.entry()) == animals.flat_map(animal => entries_of(animal, as_of))
+  }
+
+  // An animal whose records contradict each other is reported, and never just left out.
+  claim succeeds == every animal in animals { stays.is_possible(animal.events, as_of) }
+  claim if fails BadRecords(bad) {
+    bad.problems.size == animals.count(animal => not stays.is_possible(animal.events, as_of))
+  }
+
   var found = List<Guest>(), problems = List<Problem>()
-  for animal in animals {
+  for done, animal in animals {
+    spec earlier = animals[..done].flat_map(it => entries_of(it, as_of))
+
+    invariant if problems.is_empty() { found.map(guest => guest.entry()) == earlier }
+
     joined = stays.join(animal.events, as_of) catch Problem(problem) {
       problems.push(Problem { line: problem.line, message: "{animal.id}: {problem.message}" })
       continue
     }
 
-    for stay in joined {
+    for at, stay in joined {
+      invariant if problems.is_empty() {
+        found.map(guest => guest.entry()) == earlier + entries_of(animal, as_of)[..at]
+      }
+
       age = age_on(stay.start, animal.born)
       found.push(Guest { id: animal.id, name: animal.name, species: animal.species, age, stay })
     }
