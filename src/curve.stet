@@ -7,7 +7,7 @@
 // then decide whether there's a median.
 import big { Integer }
 import ./census { Day }
-import ./stays { Outcome, Stay }
+import ./stays { Outcome, Span, Stay }
 
 pub const everyone = 10_000
 pub const half = 5_000
@@ -83,7 +83,18 @@ pub type Curve { pub readonly days: List<Day>, whole: Integer, parts: List<Froze
   claim if @parts.size > 0 { follows(Parts.on_arrival(@whole), @days[0], @parts[0]) }
   claim every day in 1..@parts.size { follows(@parts[day - 1], @days[day], @parts[day]) }
 
+// Whether a curve's days and counts are those of these stays.
+pub spec fn Curve.is_of(self, all: [Span]) -> Bool {
+  (every stay in all { stay.days < @days.size }) and every day, counts in @days {
+    counts.in_care == all.count(stay => stay.days >= day) and every outcome: Outcome {
+      counts.leaving[Int(outcome)]
+        == all.count(stay => stay.days == day and stay.outcome == outcome)
+    }
+  }
+}
+
 pub fn Curve.new(all: [Stay]) -> Curve {
+  claim result.is_of(all.map(stay => stay.span()))
   claim result.days == census.by_day(all)
   claim every day: Size { result.remaining(day) == all.count(stay => stay.days >= day) }
 

@@ -2,7 +2,7 @@
 import time { Date }
 import ./curve { Curve }
 import ./records { Animal, BadRecords, Problem }
-import ./stays { Outcome, Stay }
+import ./stays { Outcome, Span, Stay }
 
 pub table Age | label: Str {
   young       | "under 1 year"
@@ -55,7 +55,7 @@ pub fn lines_after(animals: [Animal], as_of: Date) -> List<Int> {
 }
 
 // All of a guest that decides where it's counted, and how.
-pub spec data Entry { id: Text, species: Text, age: Age, span: stays.Span }
+pub spec data Entry { id: Text, species: Text, age: Age, span: Span }
 
 pub spec fn Guest.entry(self) -> Entry {
   Entry { id: @id, species: @species, age: @age, span: @stay.span() }
@@ -114,6 +114,17 @@ pub fn guests(animals: [Animal], as_of: Date) -> List<Guest> {
 
 pub data Group { species: Text, age: Age, guests: List<Guest>, curve: Curve }
 
+fn Group.new(species: Str, age: Age, alike: [Guest]) -> Group {
+  claim result.species == species and result.age == age and result.guests == alike
+  claim result.curve.is_of(result.guests.map(guest => guest.stay.span()))
+
+  prove alike.map(guest => guest.stay).map(stay => stay.span())
+    == alike.map(guest => guest.stay.span())
+  Group { species, age, guests: alike, curve: Curve(alike.map(guest => guest.stay)) }
+}
+
+spec fn Group.is_for(self, entry: Entry) -> Bool { @species == entry.species and @age == entry.age }
+
 // Counts the stays with this outcome, or with none, those that are still waiting.
 pub fn Group.count(self, outcome: Outcome?) -> Size {
   @guests.count(guest => guest.stay.outcome == outcome)
@@ -121,15 +132,82 @@ pub fn Group.count(self, outcome: Outcome?) -> Size {
 
 // Returns the groups that have any stays, by species and then from young to old.
 pub fn groups(all: [Guest]) -> List<Group> {
-  var members = Map<(Text, Age), List<Guest>>()
-  for guest in all {
-    members.get_or_insert((guest.species, guest.age), []).push(guest)
+  // Each stay has just one group, and a group holds just the stays of its species and age.
+  claim every guest in all {
+    any group in result { group.is_for(guest.entry()) }
   }
 
-  var found = members.map(((species, age), alike) => {
-    Group { species, age, guests: alike, curve: Curve(alike.map(guest => guest.stay)) }
-  })
+  claim result.all_distinct(group => (group.species, group.age))
+  claim every group in result {
+    group.guests.size > 0 and group.guests == all.filter(guest => group.is_for(guest.entry()))
+  }
 
+  claim result.sum(group => group.guests.size) == all.size
+
+  // A group's curve comes from its own stays.
+  claim every group in result {
+    group.curve.is_of(group.guests.map(guest => guest.stay.span()))
+  }
+
+  members: Map<(Text, Age), List<Guest>> = all.group_by(guest => (guest.species, guest.age))
+  var found = members.map(((species, age), alike) => Group(species, age, alike))
+
+  proof sum_by_groups(all, guest => (guest.species, guest.age), members, _ => 1)
+  prove every group in found {
+    group.guests == all.filter(guest => group.is_for(guest.entry()))
+  } by {
+    filter_same(
+      all,
+      guest => (guest.species, guest.age) == (group.species, group.age),
+      guest => group.is_for(guest.entry()),
+    )
+  }
+
+  prove every entry in members.entry_list() { entry.value.sum(_ => 1) == entry.value.size }
+  proof sum_same(members.entry_list(), entry => entry.value.sum(_ => 1), entry => entry.value.size)
+  prove all.sum(_ => 1) == all.size
+  prove found.sum(group => group.guests.size) == members.entry_list().sum(entry => entry.value.size)
+  prove found.sum(group => group.guests.size) == all.size
+  prove every group in found {
+    group.curve.is_of(group.guests.map(guest => guest.stay.span()))
+  }
+
+  prove every group in found { group.guests.size > 0 }
+  prove found.all_distinct(group => (group.species, group.age))
+  prove every guest in all {
+    any group in found { group.is_for(guest.entry()) }
+  }
+
+  spec unsorted = found
   found.sort_by(group => (group.species[..], Int(group.age)))
+  proof permutation_has_same_items(found, unsorted)
+  proof permutation_distinct(found, unsorted, group => (group.species, group.age))
   found
+}
+
+// The stays that the records describe for this group's species and age.
+spec fn Group.on_record(self, animals: [Animal], as_of: Date) -> [Span] {
+  animals
+    .flat_map(animal => entries_of(animal, as_of))
+    .filter(entry => @is_for(entry))
+    .map(entry => entry.span)
+}
+
+// Each group's counts match the records on every day, from one end of the work to the other.
+pub proof fn counts_match_the_records(animals: [Animal], as_of: Date, at: Size, day: Size) {
+  require guests(animals, as_of) returns all and groups(all) returns _ and at < groups(all).size
+
+  spec group = groups(guests(animals, as_of))[at]
+  spec recorded = group.on_record(animals, as_of)
+  claim group.curve.is_of(recorded)
+  claim group.curve.remaining(day) == recorded.count(span => span.days >= day)
+
+  spans_in_group(guests(animals, as_of), group)
+  prove recorded == group.guests.map(guest => guest.stay.span())
+  prove group.curve.is_of(recorded)
+}
+
+proof fn spans_in_group(all: [Guest], group: Group) {
+  claim all.filter(guest => group.is_for(guest.entry())).map(guest => guest.stay.span())
+    == all.map(guest => guest.entry()).filter(entry => group.is_for(entry)).map(entry => entry.span)
 }
