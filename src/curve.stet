@@ -85,12 +85,16 @@ pub type Curve { pub readonly days: List<Day>, whole: Integer, parts: List<Froze
 
 // Whether a curve's days and counts are those of these stays.
 pub spec fn Curve.is_of(self, all: [Span]) -> Bool {
-  (every stay in all { stay.days < @days.size }) and every day, counts in @days {
-    counts.in_care == all.count(stay => stay.days >= day) and every outcome: Outcome {
-      counts.leaving[Int(outcome)]
-        == all.count(stay => stay.days == day and stay.outcome == outcome)
-    }
+  if all.any(stay => stay.days >= @days.size) { return false }
+  every day, counts in @days {
+    counts.in_care == all.count(stay => stay.days >= day)
+      and every outcome: Outcome { counts.leaving[Int(outcome)] == ending(all, day, outcome) }
   }
+}
+
+// Counts the stays that end on `day` with this outcome, or with none, whose wait so far does.
+spec fn ending(all: [Span], day: Int, outcome: Outcome?) -> Int {
+  all.count(stay => stay.days == day and stay.outcome == outcome)
 }
 
 pub fn Curve.new(all: [Stay]) -> Curve {
@@ -124,9 +128,16 @@ pub fn Curve.remaining(self, day: Size) -> Size {
 // But if the longest stay is still going, nothing is known of the days after it.
 fn Curve.known_day(self, day: Int) -> Size? {
   require day >= 0
+  claim if day < @days.size { result == day }
+
+  // The last day's figures only stand for a later one's if they leave nobody in care.
+  claim if day >= @days.size and result is some(known) {
+    known == @days.size - 1 and @parts[known].in_care.value() == 0
+  }
 
   if day < @days.size { return day }
   last = try @days.last()
+  proof in_care_shrinks(@before(@days.size - 1), last, @parts[@days.size - 1])
   if last.leaving.sum() == last.in_care { @days.size - 1 } else { none }
 }
 
@@ -214,4 +225,70 @@ fn share_of(part: Integer, whole: Integer) -> Share {
 
   scaled = part.mul_int(everyone).div_rem_floor(whole) else panic("the whole isn't empty")
   scaled.quotient.to_int() else panic("a part is at most the whole")
+}
+
+// An estimate reaches the end of the longest stay, and goes beyond it just when no stay of that
+// length is still waiting.
+pub proof fn reach_follows_the_stays(curve: Curve, all: [Span], longest: Span, day: Size) {
+  require curve.is_of(all), is_longest(longest, all)
+
+  claim curve.reaches(day) == (day <= longest.days or ending(all, longest.days, none) == 0)
+
+  ends_with_longest(curve, all, longest)
+  last_day_adds_up(all, longest.days)
+}
+
+// While the longest stay is still waiting, no share or median is given for a day beyond it.
+pub proof fn nothing_is_estimated_past_a_wait(
+  curve: Curve,
+  all: [Span],
+  longest: Span,
+  outcome: Outcome,
+  waited: Size,
+  days: Size,
+) {
+  require curve.is_of(all), is_longest(longest, all), longest.outcome is none
+  require waited < curve.days.size
+
+  claim if days > longest.days { curve.share(outcome, days) is none }
+  claim if waited + days > longest.days { curve.share_ahead(waited, days) is none }
+  claim if curve.median() is some(day) { day <= longest.days }
+  claim if curve.median_ahead(waited) is some(more) { waited + more <= longest.days }
+
+  ends_with_longest(curve, all, longest)
+  prove ending(all, longest.days, none) > 0
+  reach_follows_the_stays(curve, all, longest, curve.days.size)
+}
+
+spec fn is_longest(longest: Span, all: [Span]) -> Bool {
+  longest.days >= 0 and all.has(longest) and every stay in all { stay.days <= longest.days }
+}
+
+proof fn ends_with_longest(curve: Curve, all: [Span], longest: Span) {
+  require curve.is_of(all), is_longest(longest, all)
+  claim curve.days.size == longest.days + 1
+
+  prove curve.days[curve.days.size - 1].in_care > 0
+}
+
+proof fn last_day_adds_up(all: [Span], day: Int) {
+  require every stay in all { stay.days <= day }
+  claim all.count(stay => stay.days >= day)
+    == ending(all, day, none)
+      + ending(all, day, :adopted)
+      + ending(all, day, :returned)
+      + ending(all, day, :transferred)
+      + ending(all, day, :died)
+}
+
+// Where everyone stands at the start of a day.
+spec fn Curve.before(self, day: Int) -> Parts {
+  if 0 < day <= @parts.size { @parts[day - 1] } else { Parts.on_arrival(@whole) }
+}
+
+// The share in care shrinks by the fraction of the day's stays that left, whichever way they did.
+proof fn in_care_shrinks(before: Parts, counts: Day, after: Parts) {
+  require follows(before, counts, after), after.total() == before.total()
+  claim after.in_care.value() * counts.in_care
+    == before.in_care.value() * (counts.in_care - counts.leaving.sum())
 }

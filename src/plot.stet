@@ -26,6 +26,11 @@ pub fn Plot.level(self, share: Int, class: Str) -> Html {
 // Returns the corners of the stepped line for these outcomes' total share. It rises on the day of
 // each outcome, and stops where the plot or the estimate does.
 pub fn Plot.steps(self, curve: Curve, outcomes: [Outcome]) -> List<(Int, Int)> {
+  // A line is never drawn past the axis, or past the end of the estimate.
+  claim if curve.days.size > 0 {
+    every corner in result { 0 <= corner.0 <= @last_day and curve.reaches(corner.0) }
+  }
+
   last_seen = min(curve.days.size - 1, @last_day)
   var corners: List<(Int, Int)> = [(0, 0)], level = 0
   for day in 0..=last_seen {
