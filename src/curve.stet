@@ -260,6 +260,27 @@ pub proof fn nothing_is_estimated_past_a_wait(
   reach_follows_the_stays(curve, all, longest, curve.days.size)
 }
 
+// A share only rises on a day when a stay ended that way, and it never falls. So neither a waiting
+// animal nor one that left another way is ever counted as adopted.
+pub proof fn only_its_outcome_raises_a_share(
+  curve: Curve,
+  all: [Span],
+  outcome: Outcome,
+  day: Size,
+) {
+  require curve.is_of(all), day < curve.days.size
+
+  spec gain =
+    curve.parts[day].left[Int(outcome)].value() - curve.before(day).left[Int(outcome)].value()
+  claim gain >= 0
+  claim if ending(all, day, outcome) == 0 { gain == 0 }
+
+  in_care_is_not_negative(curve, day)
+  prove follows(curve.before(day), curve.days[day], curve.parts[day])
+  prove gain * curve.days[day].in_care
+    == curve.before(day).in_care.value() * ending(all, day, outcome)
+}
+
 spec fn is_longest(longest: Span, all: [Span]) -> Bool {
   longest.days >= 0 and all.has(longest) and every stay in all { stay.days <= longest.days }
 }
@@ -291,4 +312,14 @@ proof fn in_care_shrinks(before: Parts, counts: Day, after: Parts) {
   require follows(before, counts, after), after.total() == before.total()
   claim after.in_care.value() * counts.in_care
     == before.in_care.value() * (counts.in_care - counts.leaving.sum())
+}
+
+proof fn in_care_is_not_negative(curve: Curve, day: Size) {
+  require day <= curve.days.size
+  claim curve.before(day).in_care.value() >= 0
+
+  if day > 0 {
+    in_care_is_not_negative(curve, day - 1)
+    in_care_shrinks(curve.before(day - 1), curve.days[day - 1], curve.before(day))
+  }
 }
