@@ -42,6 +42,11 @@ pub fn decode(file: [u8]) -> Str {
 
 // Returns the animals in the order that the file first mentions them.
 pub fn parse(text: Str) -> List<Animal> {
+  // Events are paired into stays by their order, so it has to be that of their dates.
+  claim if succeeds {
+    every animal in result { is_in_date_order(animal.events) }
+  }
+
   var problems = List<Problem>()
   var animals = read_rows(text, edit problems) catch csv.ParseError(e) {
     problems.push(Problem { line: e.line, message: "{e.kind.message()}" })
@@ -57,7 +62,15 @@ pub fn parse(text: Str) -> List<Animal> {
   animals
 }
 
+spec fn is_in_date_order(events: [Event]) -> Bool {
+  every at in 1..events.size { events[at - 1].date <= events[at].date }
+}
+
 fn read_rows(text: Str, edit problems: List<Problem>) -> List<Animal> {
+  claim if succeeds {
+    every animal in result { is_in_date_order(animal.events) }
+  }
+
   var reader = csv.named_reader(text, csv.guess_separator(text))
   reader.rename_columns(name => unicode.lower(unicode.trim(name)))
   for column in required_columns {

@@ -1,5 +1,5 @@
 // Gathers every animal's stays, and sorts them into groups by species and age.
-import time { Date }
+import time { Date, days_between }
 import ./curve { Curve }
 import ./records { Animal, BadRecords, Problem }
 import ./stays { Outcome, Span, Stay }
@@ -40,6 +40,17 @@ spec fn has_turned(years: Int, born: Date, date: Date) -> Bool {
 // Returns the date of the latest record that isn't in the future. Nothing says that an animal was
 // still waiting after that, and a later record is only a plan or a slip.
 pub fn latest_date(animals: [Animal], today: Date) -> Date? {
+  // By default, only records in the future are left out.
+  claim every animal in animals {
+    every event in animal.events {
+      event.date > today or (result is some(latest) and event.date <= latest)
+    }
+  }
+
+  claim if result is some(latest) {
+    latest <= today and animals.any(animal => animal.events.any(event => event.date == latest))
+  }
+
   animals
     .flat_map(animal => animal.events.map(event => event.date))
     .filter(date => date <= today)
@@ -48,6 +59,12 @@ pub fn latest_date(animals: [Animal], today: Date) -> Date? {
 
 // Returns the lines of the records that `guests` leaves out.
 pub fn lines_after(animals: [Animal], as_of: Date) -> List<Int> {
+  claim every animal in animals {
+    every event in animal.events {
+      days_between(event.date, as_of) >= 0 or result.has(event.line)
+    }
+  }
+
   animals
     .flat_map(animal => animal.events.filter(event => event.date > as_of))
     .map(event => event.line)
