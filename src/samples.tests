@@ -1,8 +1,131 @@
-// Builds stays for other modules' tests.
+// Builds stays and records for other modules' tests.
 import time { Date }
+import ./curve { Curve }
+import ./records
+import ./shelter { Age, Group, Guest }
 import ./stays { Outcome, Stay }
 
 // Makes a stay of each length and outcome.
 pub fn stays_of(lengths: [(Int, Outcome?)]) -> List<Stay> {
   lengths.map(((days, outcome)) => Stay { start: Date.from_day_number(0), days, outcome })
+}
+
+// Tests draw a Story for each animal. Its rows and its stays are both worked out from that, so the
+// stays owe nothing to the code that reads, joins and groups the rows. Dates count from `day_zero`.
+pub data Story { species: Species, birthday: Birthday?, visits: Visits }
+
+pub type Species = cat | dog | rabbit
+pub type Days = Int where 0 <= it <= 40
+pub type AsOf = Int where 0 <= it <= 150
+
+// The day that the animal turns 1 or 8, which can fall before, in or between its stays.
+pub type Birthday = first(Days) | eighth(Days)
+
+// A visit that has no outcome, or ends in a death, is the animal's last. After an adoption,
+// `is_return` begins a visit with a return, and not an intake.
+pub data Visit { days_away: Days, moves: Moves, days: Days, outcome: Outcome?, is_return: Bool }
+pub type Visits = List<Visit> where it.size <= 4
+pub type Moves = List<Days> where it.size <= 2
+
+pub type RowOrder = by_animal | oldest_first | newest_first
+pub data Sample { stories: List<Story>, as_of: AsOf, order: RowOrder }
+
+const day_zero = Date { year: 2025, month: 1, day: 1 }
+
+fn date_of(day: Int) -> Date { day_zero.plus_days(day) else panic("a story is short") }
+
+pub fn Sample.date(self) -> Date { date_of(@as_of) }
+
+table event_word(outcome: Outcome) -> Str {
+  :adopted     => "adoption"
+  :returned    => "return"
+  :transferred => "transfer"
+  :died        => "death"
+}
+
+fn Story.born(self) -> Text {
+  (years, day) = match @birthday else return "" {
+    :first(day) => (1, day)
+    :eighth(day) => (8, day)
+  }
+
+  "{Date { ..date_of(day), year: day_zero.year - years }}"
+}
+
+fn Story.age_on(self, day: Int) -> Age {
+  match @birthday else return :unknown {
+    :first(birthday) => if day < birthday { :young } else { :adult }
+    :eighth(birthday) => if day < birthday { :adult } else { :senior }
+  }
+}
+
+// Returns each visit with the day that it begins.
+fn Story.timeline(self) -> List<(Int, Visit)> {
+  var begun = List<(Int, Visit)>(), day = 0
+  for visit in @visits {
+    begun.push((day + visit.days_away, visit))
+    if visit.outcome is none | some(:died) { break }
+    day += visit.days_away + visit.days
+  }
+
+  begun
+}
+
+// Returns the days on which a visit reaches each of its homes.
+fn Visit.placements(self, start: Int) -> List<Int> {
+  [start] + @moves.sorted().map(after => start + min(after, @days))
+}
+
+// Returns each row with its day. A home is named for the day that the animal reached it.
+fn Story.rows(self, id: Int) -> List<(Int, Text)> {
+  var events = List<(Int, Text)>(), was_adopted = false
+  for (start, visit) in @timeline() {
+    arrival = if was_adopted and visit.is_return { "return" } else { "intake" }
+    events.push((start, "{arrival},{@species.name},{@born()},h{start}"))
+    for day in visit.placements(start)[1..] { events.push((day, "move,,,h{day}")) }
+    if visit.outcome is some(end) { events.push((start + visit.days, "{event_word(end)},,,")) }
+    was_adopted = visit.outcome == :adopted
+  }
+
+  events.map(((day, cells)) => (day, "{id},{date_of(day)},{cells}\n"))
+}
+
+// Returns what the program makes of the sample's rows.
+pub fn Sample.groups(self) -> List<Group> {
+  var rows = List<(Int, Text)>()
+  for id, story in @stories { rows.append(story.rows(id)) }
+  match @order {
+    :by_animal => {}
+    :oldest_first => rows.sort_by(row => row.0)
+    :newest_first => rows.sort_by(row => -row.0)
+  }
+
+  file = "animal,date,event,species,born,home\n" + rows.map(row => row.1).join("")
+  shelter.groups(shelter.guests(records.parse(file), @date()))
+}
+
+fn Story.guests(self, id: Int, as_of: Int) -> List<Guest> {
+  @timeline().filter(((start, _)) => start <= as_of).map(((start, visit)) => {
+    outcome = if start + visit.days <= as_of { visit.outcome } else { none }
+    days: Int = if outcome is none { as_of - start } else { visit.days }
+    placed = visit.placements(start).last_where(day => day <= as_of) else panic("it has begun")
+    stay = Stay { start: date_of(start), days, outcome, home: "h{placed}" }
+    Guest { id: "{id}", name: "", species: @species.name, age: @age_on(start), stay }
+  })
+}
+
+// Returns what the program should make of them.
+pub fn Sample.expected(self) -> List<Group> {
+  var all = List<Guest>(), found = List<Group>()
+  for id, story in @stories { all.append(story.guests(id, @as_of)) }
+  for species in Species.all {
+    for age in Age.all {
+      guests = all.filter(guest => guest.species == species.name and guest.age == age)
+      if guests.is_empty() { continue }
+      curve = Curve(guests.map(guest => guest.stay))
+      found.push(Group { species: species.name, age, guests, curve })
+    }
+  }
+
+  found
 }

@@ -1,4 +1,5 @@
 import ./records
+import ./samples { Sample }
 
 fn date(text: Str) -> Date { Date.parse(text) else panic("that's a date") }
 
@@ -10,6 +11,21 @@ test "an age group begins on a birthday" {
   expect age_on(date("2024-03-09"), born) == :adult
   expect age_on(date("2024-03-10"), born) == :senior
   expect age_on(born, none) == :unknown
+}
+
+test "a leap day's birthday is on March 1 in other years" {
+  born = date("2024-02-29")
+  expect age_on(date("2025-02-28"), born) == :young
+  expect age_on(date("2025-03-01"), born) == :adult
+}
+
+// Sorts each group by animal, since its own order depends on the file's.
+fn members(all: [Group]) -> List<(Text, Age, List<Guest>)> {
+  all.map(group => (group.species, group.age, group.guests.sorted_by(guest => guest.id[..])))
+}
+
+test "rows in any order give back the stays that they were written from" (sample: Sample) {
+  expect members(sample.groups()) == members(sample.expected())
 }
 
 test "each stay is grouped by its species and by the age when it began" {
