@@ -1,4 +1,5 @@
 import ./records
+import ./samples { Sample }
 import ./shelter
 
 const as_of = Date { year: 2025, month: 1, day: 31 }
@@ -86,6 +87,84 @@ test "the counts under the axis match the records" (more: List<(DayOfMonth, DayO
   expect lengths.all(length => length <= days[days.size - 1])
   expect found(picture, "count") == days.map(day => "{lengths.count(length => length >= day)}")
   expect found(picture, "count", "x='", "'") == found(picture, "day", "x='", "'")
+}
+
+type AxisEnd = Int where 1 <= it <= 200
+
+data Label { class: Text, x: Text, y: Text, words: Text }
+
+fn labels_in(picture: Str) -> List<Label> {
+  picture.lines().filter(line => line.starts_with("<text ")).map(line => {
+    Label {
+      class: found(line, "", "class='", "'")[0],
+      x: found(line, "", " x='", "'")[0],
+      y: found(line, "", " y='", "'")[0],
+      words: found(line, "")[0],
+    }
+  })
+}
+
+// Reads the tables as a person would: each count by the heading and the day that are above it, and
+// by the age that's beside it.
+fn counts_as_read(picture: Str) -> List<Text> {
+  var counts = List<Text>()
+  labels = labels_in(picture)
+  for at, count in labels {
+    if not count.class.starts_with("count") { continue }
+    top = labels[..at].find_last_where(it => it.class == "heading") else panic("it has no heading")
+    section = labels[top..at]
+    age = section.first_where(it => it.y == count.y) else panic("it has no age")
+    day = section.first_where(it => it.class.starts_with("day") and it.x == count.x)
+      else panic("it has no day")
+    species = section[0].words.cut(':').0.lower_ascii()
+    counts.push("{species}, {age.words}, day {day.words}: {count.words}")
+  }
+
+  counts
+}
+
+test "the counts match the records for each species and age, on any axis" (
+  sample: Sample,
+  axis_end: AxisEnd?,
+) {
+  picture = draw(sample.groups(), sample.date(), 90, axis_end.map(day => LastDay(day)))
+  days = Set.of(found(picture, "day").filter_map(label => label.to_int())).keys()
+  var expected = List<Text>()
+  for group in sample.expected() {
+    expect days.size >= 2 and days[0] == 0
+    last = days[days.size - 1]
+    match axis_end {
+      some(end) => expect last <= end < last + days[1]
+      none => expect group.guests.all(guest => guest.stay.days <= last)
+    }
+
+    for day in days {
+      remaining = group.guests.count(guest => guest.stay.days >= day)
+      expected.push("{group.species}, {group.age.label}, day {day}: {remaining}")
+    }
+  }
+
+  expect counts_as_read(picture) == expected
+}
+
+test "each group has its own median, even if the axis is too short for its dot" (
+  sample: Sample,
+  axis_end: AxisEnd,
+) {
+  picture = draw(sample.groups(), sample.date(), 90, LastDay(axis_end))
+  var waits = List<Text>(), dots = List<Text>()
+  for group in sample.expected() {
+    match group.curve.median() {
+      none => waits.push("Median wait: not reached")
+      some(day) => {
+        waits.push("Median wait: {day.with_noun("day", "days")}")
+        if day <= axis_end { dots.push("median {group.age.name}") }
+      }
+    }
+  }
+
+  expect found(picture, "wait") == waits
+  expect found(picture, "median", "class='", "'") == dots
 }
 
 test "text from the records can't break the picture" {

@@ -138,6 +138,22 @@ test "the chart is saved, but never over the records" with scenarios {
   })
 }
 
+test "--days and --as-of both reach the counts under the axis" with scenarios {
+  rows = """
+    A,2025-01-01,intake,cat,,,
+    A,2025-01-02,adoption,,,,
+    A,2025-01-08,return,,,,
+    B,2025-01-01,intake,cat,,,
+    B,2025-03-01,transfer,,,,
+    """
+  with_records(rows, () => {
+    expect run_command("in.csv --chart out.svg --days 3 --as-of 2025-01-10").exit_code == 0
+    picture = read_file("out.svg") else panic("the chart was saved")
+    counts = picture.lines().filter_map(line => line.cut_text("class='count middle unknown'>").1)
+    expect counts.map(rest => rest.cut('<').0).join(" ") == "3 3 2 1"
+  })
+}
+
 test "the daily figures account for every stay, and overwrite no other file" with scenarios {
   rows = """
     A,2025-01-01,intake,cat,,,
