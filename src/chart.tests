@@ -1,6 +1,8 @@
+import ./curve { Curve }
 import ./records
 import ./samples { Sample }
 import ./shelter
+import ./stays { Outcome }
 
 const as_of = Date { year: 2025, month: 1, day: 31 }
 
@@ -37,6 +39,7 @@ test "a short axis cuts the curve off" {
   picture = chart_of(three_cats, 1)
   expect found(picture, "curve", "points='", "'") == ["190,468 730,468"]
   expect found(picture, "tick").is_empty()
+  expect found(chart_of(three_cats, 6), "tick").size == 1
 }
 
 test "a median is only marked on a curve that reaches one half" {
@@ -165,6 +168,61 @@ test "each group has its own median, even if the axis is too short for its dot" 
 
   expect found(picture, "wait") == waits
   expect found(picture, "median", "class='", "'") == dots
+}
+
+// Returns each line's corners, as fractions of its plot, measured from where the line begins.
+fn lines_in(picture: Str, class: Str, across: F64, down: F64) -> List<List<(F64, F64)>> {
+  found(picture, class, "points='", "'").map(listed => {
+    points = listed.words().map(point => point.split(',').filter_map(number => number.to_float()))
+    points.map(point => ((point[0] - points[0][0]) / across, (point[1] - points[0][1]) / down))
+  })
+}
+
+// Coordinates are rounded to a tenth, and every plot is over 100 each way.
+const rounding = 0.0005
+
+fn expect_steps(line: [(F64, F64)], curve: Curve, outcomes: [Outcome], axis_end: AxisEnd) {
+  for at in 1..line.size {
+    expect line[at].0 == line[at - 1].0 or line[at].1 == line[at - 1].1
+  }
+
+  for day in 0..=axis_end {
+    x = F64(day) / F64(axis_end)
+    expect (x <= line[line.size - 1].0 + rounding) == curve.reaches(day)
+    if not curve.reaches(day) { return }
+
+    (_, level) = line.last_where(corner => corner.0 <= x + rounding) else panic("it begins at 0")
+    share = outcomes.filter_map(outcome => curve.share(outcome, day)).sum(part => Int(part))
+    expect (level - F64(share) / 10_000.0).abs() <= rounding
+  }
+}
+
+test "each curve and band is at its own group's share on every day" (
+  sample: Sample,
+  axis_end: AxisEnd,
+) {
+  picture = draw(sample.groups(), sample.date(), 90, LastDay(axis_end))
+  groups = sample.expected()
+  curves = lines_in(picture, "curve", 540.0, -260.0)
+  expect found(picture, "curve", "class='curve ", "'") == groups.map(group => "{group.age.name}")
+  for at, group in groups { expect_steps(curves[at], group.curve, [:adopted], axis_end) }
+
+  bands: List<(Text, F64, List<Outcome>)> = [
+    ("adopted", -106.0, [:adopted]),
+    ("died", 106.0, [:returned, :transferred, :died]),
+    ("transferred", 106.0, [:returned, :transferred]),
+    ("returned", 106.0, [:returned]),
+  ]
+  for (name, down, outcomes) in bands {
+    for at, band in lines_in(picture, "band {name}", 178.0, down) {
+      // The last corner only closes the shape.
+      expect_steps(band[..band.size - 1], groups[at].curve, outcomes, axis_end)
+    }
+  }
+
+  // A band would hide any smaller one that was drawn before it.
+  expect found(picture, "band", "class='band ", "'").join(" ")
+    == groups.map(_ => "in-care adopted died transferred returned").join(" ")
 }
 
 test "text from the records can't break the picture" {
