@@ -1,6 +1,7 @@
 // These tests run the real main on a simulated machine.
 import time
 import server/scenarios { CommandResult, read_file, read_file_bytes, run_command }
+import ./samples
 
 const header = "animal,date,event,species,born,name,home\n"
 
@@ -83,9 +84,7 @@ test "--as-of may be any day from the first intake to today" with scenarios {
 
 // Returns the lines of the summary, with a bar between cells.
 fn summary(args: Str = "") -> List<Text> {
-  run_command("in.csv {args}").stdout.lines().map(line => {
-    line.split_text("  ").map(cell => cell.trim()).filter(cell => not cell.is_empty()).join("|")
-  })
+  run_command("in.csv {args}").stdout.lines().map(line => samples.with_bars(line))
 }
 
 test "the median waits for the animals that are still in care" with scenarios {

@@ -10,6 +10,11 @@ pub fn stays_of(lengths: [(Int, Outcome?)]) -> List<Stay> {
   lengths.map(((days, outcome)) => Stay { start: Date.from_day_number(0), days, outcome })
 }
 
+// Puts a bar between the cells in a line of the summary.
+pub fn with_bars(line: Str) -> Text {
+  line.split_text("  ").map(cell => cell.trim()).filter(cell => not cell.is_empty()).join("|")
+}
+
 // Tests draw a Story for each animal. Its rows and its stays are both worked out from that, so the
 // stays owe nothing to the code that reads, joins and groups the rows. Dates count from `day_zero`.
 pub data Story { species: Species, birthday: Birthday?, visits: Visits }

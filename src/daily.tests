@@ -1,0 +1,19 @@
+import ./samples { Sample }
+
+test "there's a row for each group and day, whose counts match the records" (sample: Sample) {
+  var expected = List<Text>()
+  ends: List<Outcome?> = [:adopted, :returned, :transferred, :died, none]
+  for group in sample.expected() {
+    all = group.guests.map(guest => guest.stay)
+    longest = all.max_by(stay => stay.days) else panic("a group isn't empty")
+    for day in 0..=longest.days {
+      remaining = all.count(stay => stay.days >= day)
+      counts = ends.map(end => "{all.count(stay => stay.days == day and stay.outcome == end)}")
+      shares = ends.filter_map(end => group.curve.share(try end, day)).map(share => fraction(share))
+      figures = (counts + shares).join(",")
+      expected.push("{group.species},{group.age.label},{day},{remaining},{figures}")
+    }
+  }
+
+  expect sheet(sample.groups()).lines()[1..].join("\n") == expected.join("\n")
+}

@@ -1,0 +1,24 @@
+import ./samples { Sample }
+
+// Returns the rows below the headings of one of the summary's tables, with a bar between cells.
+fn rows_of(summary: Str, heading: Str) -> List<Text> {
+  below = summary.cut_text(heading).1 else panic("the summary has that table")
+  below.cut_text("\n\n").0.trim().lines().map(line => samples.with_bars(line))
+}
+
+test "each row of the summary has its own group's figures" (sample: Sample) {
+  var counts = List<Text>(), chances = List<Text>()
+  for group in sample.expected() {
+    name = "{group.species}|{group.age.label}"
+    ends: List<Outcome?> = [:adopted, :returned, :transferred, :died, none]
+    tally = ends.map(end => "{group.guests.count(guest => guest.stay.outcome == end)}")
+    counts.push("{name}|{group.guests.size}|{tally.join("|")}")
+
+    shares = [30, 90, 180, 365].map(day => wording.percent(group.curve.share(:adopted, day)))
+    chances.push("{name}|{shares.join("|")}|{wording.median(group.curve.median())}")
+  }
+
+  summary = text(sample.groups(), sample.date(), 90)
+  expect rows_of(summary, "still waiting") == counts
+  expect rows_of(summary, "Median wait") == chances
+}
