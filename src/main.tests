@@ -126,6 +126,22 @@ test "long-term residents are listed with the wait ahead, longest first" with sc
   })
 }
 
+// Saves the chart, and returns the words of each label that has this class.
+fn chart_labels(args: Str, class: Str) -> List<Text> {
+  expect run_command("in.csv --chart out.svg {args}").exit_code == 0
+  picture = read_file("out.svg") else panic("the chart was saved")
+  picture.lines()
+    .filter_map(line => line.cut_text("class='{class}'>").1)
+    .map(rest => "{rest.cut('<').0}")
+}
+
+test "--long-term reaches the chart, where equal waits are listed by id" with scenarios {
+  with_records("B,2025-01-01,intake,cat,,,\nA,2025-01-01,intake,dog,,,\n", () => {
+    expect chart_labels("--long-term 0", "animal") == ["A", "B"]
+    expect chart_labels("--long-term 1", "animal").is_empty()
+  })
+}
+
 test "the chart is saved, but never over the records" with scenarios {
   rows = "A,2025-01-01,intake,cat,,,\n"
   with_records(rows, () => {
@@ -146,10 +162,8 @@ test "--days and --as-of both reach the counts under the axis" with scenarios {
     B,2025-03-01,transfer,,,,
     """
   with_records(rows, () => {
-    expect run_command("in.csv --chart out.svg --days 3 --as-of 2025-01-10").exit_code == 0
-    picture = read_file("out.svg") else panic("the chart was saved")
-    counts = picture.lines().filter_map(line => line.cut_text("class='count middle unknown'>").1)
-    expect counts.map(rest => rest.cut('<').0).join(" ") == "3 3 2 1"
+    counts = chart_labels("--days 3 --as-of 2025-01-10", "count middle unknown")
+    expect counts.join(" ") == "3 3 2 1"
   })
 }
 

@@ -67,6 +67,16 @@ test "an animal needs a species, and can't arrive before it's born" {
     == ["2: no row gives A's species", "3: this is before B was born on 2025-01-02"]
 }
 
+test "an animal can be born in care" {
+  expect problems_in(header + "A,2025-01-01,intake,cat,2025-01-01,,").is_empty()
+}
+
+test "case matters in an id, but a species is the same however it's typed" {
+  rows = "a,2025-01-01,intake,KR\u{d6}TE,,,\nA,2025-01-01,intake,kro\u{308}te,,,"
+  expect parse(header + rows).map(animal => "{animal.id} {animal.species}")
+    == ["a kr\u{f6}te", "A kr\u{f6}te"]
+}
+
 test "a file that isn't a table of records is refused" {
   expect problems_in("animal,date,species\n") == [`1: the header has no "event" column`]
   expect problems_in("").size == 4

@@ -28,6 +28,18 @@ test "rows in any order give back the stays that they were written from" (sample
   expect members(sample.groups()) == members(sample.expected())
 }
 
+test "lines are reported in the file's order, and not by animal" {
+  animals = records.parse("""
+    animal,date,event,species
+    A,2025-01-01,intake,cat
+    B,2025-02-01,move,cat
+    A,2025-02-01,intake,
+    """)
+  expect lines_after(animals, date("2025-01-01")) == [3, 4]
+  expect guests(animals, date("2025-02-01")) fails BadRecords(bad)
+    and bad.problems.map(problem => problem.line) == [3, 4]
+}
+
 test "each stay is grouped by its species and by the age when it began" {
   animals = records.parse("""
     animal,date,event,species,born
