@@ -288,8 +288,6 @@ spec fn is_longest(longest: Span, all: [Span]) -> Bool {
 proof fn ends_with_longest(curve: Curve, all: [Span], longest: Span) {
   require curve.is_of(all), is_longest(longest, all)
   claim curve.days.size == longest.days + 1
-
-  prove curve.days[curve.days.size - 1].in_care > 0
 }
 
 proof fn last_day_adds_up(all: [Span], day: Int) {

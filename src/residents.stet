@@ -42,7 +42,6 @@ pub fn find(groups: [Group], long_term: Size) -> List<Resident> {
     for at, guest in group.guests {
       invariant found.map(resident => resident.guest)
         == earlier + long_waits(group.guests[..at], long_term)
-      invariant every resident in found { resident.has_group_in(groups) }
 
       if guest.stay.outcome is none and guest.stay.days >= long_term {
         found.push(Resident(guest, group.curve))

@@ -72,13 +72,13 @@ pub fn lines_after(animals: [Animal], as_of: Date) -> List<Int> {
 }
 
 // All of a guest that decides where it's counted, and how.
-pub spec data Entry { id: Text, species: Text, age: Age, span: Span }
+spec data Entry { id: Text, species: Text, age: Age, span: Span }
 
-pub spec fn Guest.entry(self) -> Entry {
+spec fn Guest.entry(self) -> Entry {
   Entry { id: @id, species: @species, age: @age, span: @stay.span() }
 }
 
-pub spec fn entries_of(animal: Animal, as_of: Date) -> [Entry] {
+spec fn entries_of(animal: Animal, as_of: Date) -> [Entry] {
   stays.on_record(animal.events, as_of).map(span => {
     Entry {
       id: animal.id,
@@ -135,8 +135,6 @@ fn Group.new(species: Str, age: Age, alike: [Guest]) -> Group {
   claim result.species == species and result.age == age and result.guests == alike
   claim result.curve.is_of(result.guests.map(guest => guest.stay.span()))
 
-  prove alike.map(guest => guest.stay).map(stay => stay.span())
-    == alike.map(guest => guest.stay.span())
   Group { species, age, guests: alike, curve: Curve(alike.map(guest => guest.stay)) }
 }
 
@@ -169,6 +167,7 @@ pub fn groups(all: [Guest]) -> List<Group> {
   members: Map<(Text, Age), List<Guest>> = all.group_by(guest => (guest.species, guest.age))
   var found = members.map(((species, age), alike) => Group(species, age, alike))
 
+  // The claims are proved of the unsorted groups, and then carried through the sort.
   proof sum_by_groups(all, guest => (guest.species, guest.age), members, _ => 1)
   prove every group in found {
     group.guests == all.filter(guest => group.is_for(guest.entry()))
@@ -180,17 +179,13 @@ pub fn groups(all: [Guest]) -> List<Group> {
     )
   }
 
-  prove every entry in members.entry_list() { entry.value.sum(_ => 1) == entry.value.size }
   proof sum_same(members.entry_list(), entry => entry.value.sum(_ => 1), entry => entry.value.size)
-  prove all.sum(_ => 1) == all.size
-  prove found.sum(group => group.guests.size) == members.entry_list().sum(entry => entry.value.size)
   prove found.sum(group => group.guests.size) == all.size
   prove every group in found {
     group.curve.is_of(group.guests.map(guest => guest.stay.span()))
   }
 
   prove every group in found { group.guests.size > 0 }
-  prove found.all_distinct(group => (group.species, group.age))
   prove every guest in all {
     any group in found { group.is_for(guest.entry()) }
   }
@@ -210,7 +205,7 @@ spec fn Group.on_record(self, animals: [Animal], as_of: Date) -> [Span] {
     .map(entry => entry.span)
 }
 
-// Each group's counts match the records on every day, from one end of the work to the other.
+// Each group's counts match the records on every day. This spans `guests`, `groups` and the curve.
 pub proof fn counts_match_the_records(animals: [Animal], as_of: Date, at: Size, day: Size) {
   require guests(animals, as_of) returns all and groups(all) returns _ and at < groups(all).size
 
@@ -220,8 +215,6 @@ pub proof fn counts_match_the_records(animals: [Animal], as_of: Date, at: Size, 
   claim group.curve.remaining(day) == recorded.count(span => span.days >= day)
 
   spans_in_group(guests(animals, as_of), group)
-  prove recorded == group.guests.map(guest => guest.stay.span())
-  prove group.curve.is_of(recorded)
 }
 
 proof fn spans_in_group(all: [Guest], group: Group) {

@@ -102,7 +102,7 @@ pub spec data Span { start: Date, days: Int, outcome: Outcome? }
 pub spec fn Stay.span(self) -> Span { Span { start: @start, days: @days, outcome: @outcome } }
 
 // An animal's comings and goings up to `as_of`. A move is neither.
-pub spec fn turns(events: [Event], as_of: Date) -> [Event] {
+spec fn turns(events: [Event], as_of: Date) -> [Event] {
   events.filter(event => event.kind != :move).filter(event => days_between(event.date, as_of) >= 0)
 }
 
