@@ -30,6 +30,9 @@
   Rows after that date are left out, with a warning. The date can't be later than today.
 - One animal's rows for one day happen in the file's order.
 - An intake after an adoption, a return or a transfer starts a new stay. Nothing follows a death.
+- Only the first of an animal's events that can't follow the earlier ones is reported. Events after
+  the as-of date aren't checked for that.
+- An animal that was born on February 29 has its birthday on March 1 in other years.
 - Shares are rounded down, so 50% is only shown once a curve has reached one half.
 - An estimate of the wait ahead is marked "only" if it comes from fewer than 10 stays.
 - An animal that leaves on a day still counts as remaining on that day, and so does one whose wait

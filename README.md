@@ -48,21 +48,38 @@ optional, extra ones are ignored, and an animal's details only need to be on one
 - A **dash** means that the records don't reach that far.
 
 ## What's proved, and what's tested
-Proved, for any records that are accepted:
-- A move changes nothing about a stay but its home, and a stay only starts on the day of an intake
-  or a return.
-- A stay only has an outcome if a record gives it one, and otherwise runs to the as-of date. No
-  adoption up to that date is lost or made up.
-- Each day's counts of animals remaining, and of those leaving each way, match the group's stays. A
-  waiting animal is never counted as leaving.
-- Each day's shares follow from those counts exactly, and add up to everyone before they're rounded.
-- There's a median exactly when the adoption curve reaches one half, and it's the first such day.
-  The same goes for the wait ahead.
+The proofs begin with each animal's events, once they've been read from the file, and end with the
+figures, before they're written out. They cover the runs that finish.
+
+Proved:
+- **Stays.** An animal's events are taken in date order. Up to the as-of date, each arrival starts
+  exactly one stay. The next adoption, return, transfer or death ends it, on that day and with that
+  outcome. With none of those, it's still waiting, and runs to the as-of date.
+- **Moves.** Two accepted histories that differ only in their moves have the same stays, apart from
+  their homes.
+- **Contradictions.** An animal's events up to that date are refused just when one can't follow
+  those before it, such as a second intake while it's in care. Then no stays are counted at all.
+- **Groups.** Each stay is in exactly one group, that of its species and its age on arrival.
+- **Counts.** On each day, a group's counts of animals remaining, and of those leaving each way,
+  match the events. A waiting animal is never counted as leaving.
+- **Shares.** Each day's shares follow from those counts exactly, and add up to everyone before
+  they're rounded. An outcome's share never falls, and only rises on a day when a stay ends that way.
+- **Medians.** There's a median exactly when the adoption curve reaches one half, and it's the first
+  such day. The same goes for the wait ahead.
+- **Where an estimate stops.** It reaches the end of the group's longest stay, and goes further just
+  when no stay of that length is still waiting. No share, median or stepped line goes beyond that.
+- **Residents.** Each animal that's still waiting, and has reached the long-term limit, is listed
+  once, and no other is. Its figures come from its own group's curve.
 
 Checked on every run: that the exact arithmetic leaves no remainder, and that each share is from 0
 to 1.
 
-Only tested: reading the file, which records are refused, which outcome a return, a transfer or a
-death gives, sorting stays into groups, choosing the residents, where an estimate stops, and writing
-the figures into the summary, the chart and the CSV. The shares are also compared with two separate
-models, one of them on 100,000 animals.
+Only tested:
+- Reading the file, and refusing a bad row, or details that disagree, such as two birth dates.
+- The messages and their line numbers, an animal's name and latest home, and the order of rows.
+- Passing on the options, and never saving over the records.
+- Writing the figures into the summary, the chart and the CSV. Tests make up shelters with several
+  species, ages and repeat stays, and read back the counts under the axis, with and without `--days`,
+  and the curves, bands, medians and tables.
+
+The shares are also compared with two separate models, one of them on 100,000 animals.
