@@ -191,3 +191,17 @@ test "the daily figures account for every stay, and overwrite no other file" wit
     expect run_command("in.csv --daily out --chart out").exit_code == 2
   })
 }
+
+test "the records are never saved over, however they arrive" with scenarios {
+  source = each("in.csv", "./in.csv", "-")
+  option = each("--chart", "--daily")
+  target = each("in.csv", "./in.csv", "other.csv", "new")
+  rows = "A,2025-01-01,intake,cat,,,\n"
+  with_records(rows, () => {
+    // This is the same size as the records, but is only an old output.
+    scenarios.write_file("other.csv", "x".repeat(header.size + rows.size))
+    result = run_command("{source} {option} {target}", input: header + rows)
+    expect read_file("in.csv") == header + rows
+    expect result.exit_code == if target.ends_with("in.csv") { 2 } else { 0 }
+  })
+}
