@@ -42,4 +42,5 @@
   but it does in an animal's id.
 - In the daily CSV, the outcomes' counts are for that day alone, `waiting` is those whose wait so
   far ends on it, and the shares are totals up to its end.
-- The chart and the daily CSV are never saved over the named records file, or over each other.
+- The chart and the daily CSV are never saved over each other, the named records file, or any file
+  that holds exactly the records that were read, as from standard input.

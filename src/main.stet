@@ -51,11 +51,16 @@ fn warn_of_later_records(animals: [Animal], as_of: Date) {
   )
 }
 
-fn save(path: Path, contents: Str, in_use: [Path?]) {
-  for other in in_use {
-    if other is some(used) and io.is_same_file(used, path) {
-      fail cli.invalid("how-long", "the records, --chart and --daily each need their own file")
-    }
+// Records on standard input have no name to compare, so their file is known by what it holds.
+fn holds(path: Path, input: [u8]) -> Bool {
+  found = io.stat(path) else return false
+  found.kind == :file and found.size == input.size and io.read(path) == input
+}
+
+fn save(path: Path, contents: Str, input: [u8], in_use: [Path?]) {
+  is_in_use = in_use.any(other => other is some(used) and io.is_same_file(used, path))
+  if is_in_use or holds(path, input) {
+    fail cli.invalid("how-long", "the records, --chart and --daily each need their own file")
   }
 
   io.save_or_print(path, add => add(contents))
@@ -72,11 +77,11 @@ fn run(options: Options) {
   groups = shelter.groups(guests)
   if options.chart is some(file) {
     picture = chart.draw(groups, as_of, options.long_term, options.days)
-    save(file.path(), picture, [options.file.path()])
+    save(file.path(), picture, input, [options.file.path()])
   }
 
   if options.daily is some(file) {
-    save(file.path(), daily.sheet(groups), [options.file.path(), options.chart?.path()])
+    save(file.path(), daily.sheet(groups), input, [options.file.path(), options.chart?.path()])
   }
 
   io.write_stdout(report.text(groups, as_of, options.long_term))
