@@ -205,3 +205,11 @@ test "the records are never saved over, however they arrive" with scenarios {
     expect result.exit_code == if target.ends_with("in.csv") { 2 } else { 0 }
   })
 }
+
+test "one file for both outputs is refused before it's replaced" with scenarios {
+  with_records("A,2025-01-01,intake,cat,,,\n", () => {
+    scenarios.write_file("out", "last month's figures")
+    expect run_command("in.csv --chart out --daily out").exit_code == 2
+    expect read_file("out") == "last month's figures"
+  })
+}
