@@ -213,3 +213,23 @@ test "one file for both outputs is refused before it's replaced" with scenarios 
     expect read_file("out") == "last month's figures"
   })
 }
+
+test "both outputs are saved if each has its own file, and otherwise nothing is" with scenarios {
+  chart_file = each("in.csv", "old", "new")
+  daily_file = each("in.csv", "old", "new")
+  folder = each("", "./")
+  rows = "A,2025-01-01,intake,cat,,,\n"
+  with_records(rows, () => {
+    scenarios.write_file("old", "last month's figures")
+    result = run_command("in.csv --chart {chart_file} --daily {folder}{daily_file}")
+    expect read_file("in.csv") == header + rows
+    if Set.of(["in.csv", chart_file, daily_file]).size == 3 {
+      expect result.exit_code == 0
+      expect read_file(chart_file) is some(picture) and picture.starts_with("<svg ")
+      expect read_file(daily_file) is some(sheet) and sheet.starts_with("species,")
+    } else {
+      expect result.exit_code == 2
+      expect read_file("old") == "last month's figures" and read_file("new") is none
+    }
+  })
+}
