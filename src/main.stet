@@ -57,13 +57,32 @@ fn holds(path: Path, input: [u8]) -> Bool {
   found.kind == :file and found.size == input.size and io.read(path) == input
 }
 
-fn save(path: Path, contents: Str, input: [u8], in_use: [Path?]) {
-  is_in_use = in_use.any(other => other is some(used) and io.is_same_file(used, path))
-  if is_in_use or holds(path, input) {
+// Only `is_within` can compare files that don't exist yet, but it fails for a pipe.
+fn is_same_place(one: Path, other: Path) -> Bool {
+  if io.exists(one) or io.exists(other) { return io.is_same_file(one, other) }
+  io.is_within(one, other) and io.is_within(other, one)
+}
+
+fn has_clash(options: Options, input: [u8]) -> Bool {
+  var in_use: List<Path?> = [options.file.path()]
+  for output in [options.chart, options.daily] {
+    path = output?.path() else continue
+    if holds(path, input) { return true }
+    if in_use.any(other => other is some(used) and is_same_place(used, path)) { return true }
+    in_use.push(path)
+  }
+
+  false
+}
+
+// Each save checks every output. So a clash is refused before the first one, or, if it only shows
+// once that file exists, as with a link to it, before the second.
+fn save(file: cli.File, contents: Str, options: Options, input: [u8]) {
+  if has_clash(options, input) {
     fail cli.invalid("how-long", "the records, --chart and --daily each need their own file")
   }
 
-  io.save_or_print(path, add => add(contents))
+  io.save_or_print(file.path(), add => add(contents))
 }
 
 fn run(options: Options) {
@@ -76,13 +95,10 @@ fn run(options: Options) {
 
   groups = shelter.groups(guests)
   if options.chart is some(file) {
-    picture = chart.draw(groups, as_of, options.long_term, options.days)
-    save(file.path(), picture, input, [options.file.path()])
+    save(file, chart.draw(groups, as_of, options.long_term, options.days), options, input)
   }
 
-  if options.daily is some(file) {
-    save(file.path(), daily.sheet(groups), input, [options.file.path(), options.chart?.path()])
-  }
+  if options.daily is some(file) { save(file, daily.sheet(groups), options, input) }
 
   io.write_stdout(report.text(groups, as_of, options.long_term))
 }

@@ -226,7 +226,7 @@ test "both outputs are saved if each has its own file, and otherwise nothing is"
     if Set.of(["in.csv", chart_file, daily_file]).size == 3 {
       expect result.exit_code == 0
       expect read_file(chart_file) is some(picture) and picture.starts_with("<svg ")
-      expect read_file(daily_file) is some(sheet) and sheet.starts_with("species,")
+      expect read_file(daily_file) is some(sheet) and sheet.starts_with("\u{feff}species,")
     } else {
       expect result.exit_code == 2
       expect read_file("old") == "last month's figures" and read_file("new") is none

@@ -31,3 +31,9 @@ expect_text out usage
 cp in.csv original.csv
 expect_exit 2 "$PROGRAM" - --chart in.csv < in.csv
 cmp in.csv original.csv
+
+ln -s chart.svg link
+expect_exit 2 "$PROGRAM" in.csv --chart chart.svg --daily link
+expect_text chart.svg '<svg '
+
+"$PROGRAM" in.csv --chart /dev/fd/3 --daily daily.csv 3>&1 > out | cmp - chart.svg
