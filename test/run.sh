@@ -37,3 +37,14 @@ expect_exit 2 "$PROGRAM" in.csv --chart chart.svg --daily link
 expect_text chart.svg '<svg '
 
 "$PROGRAM" in.csv --chart /dev/fd/3 --daily daily.csv 3>&1 > out | cmp - chart.svg
+
+# An output that's printed is the same as one that's saved, and the summary moves out of its way.
+for option in --chart --daily; do
+  "$PROGRAM" in.csv "$option" saved > summary
+  for name in /dev/stdout /dev/fd/1; do
+    "$PROGRAM" in.csv "$option" "$name" 2> err | cmp - saved
+    cmp err summary
+    expect_exit 0 "$PROGRAM" in.csv "$option" "$name"
+    cmp out saved
+  done
+done
