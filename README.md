@@ -21,6 +21,8 @@ with each outcome. Below those are the long-term residents, with the wait ahead 
 | `--as-of DATE` | Counts up to this date, and not the latest one in the records. |
 | `--long-term DAYS` | Lists the animals that have waited this long, and not 90 days. |
 
+To print the chart or the CSV, name `/dev/stdout`. The summary then goes to standard error.
+
 It exits with 1 if the records are wrong, naming the lines, and with 2 for a bad option or a file
 that it can't read or save.
 

@@ -85,6 +85,11 @@ fn save(file: cli.File, contents: Str, options: Options, input: [u8]) {
   io.save_or_print(file.path(), add => add(contents))
 }
 
+// These are the names that `io.save_or_print` takes to mean standard output.
+fn is_printed(output: cli.File?) -> Bool {
+  output is some(file) and file.text() is "/dev/stdout" | "/dev/fd/1"
+}
+
 fn run(options: Options) {
   input = io.reader_or_stdin(options.file.path()).read_all()
   animals = records.parse(records.decode(input))
@@ -100,7 +105,12 @@ fn run(options: Options) {
 
   if options.daily is some(file) { save(file, daily.sheet(groups), options, input) }
 
-  io.write_stdout(report.text(groups, as_of, options.long_term))
+  summary = report.text(groups, as_of, options.long_term)
+  if is_printed(options.chart) or is_printed(options.daily) {
+    io.print_error(summary.trim_suffix("\n"))
+  } else {
+    io.write_stdout(summary)
+  }
 }
 
 fn complain(message: Str) { Log.line("how-long: {system.unquoted_line(message)}") }
