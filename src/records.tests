@@ -82,3 +82,12 @@ test "a file that isn't a table of records is refused" {
   expect problems_in("").size == 4
   expect problems_in(header + "A,2025-01-01\n")[0].starts_with("2: ")
 }
+
+test "extra columns are ignored, even if two have the same name" {
+  expect problems_in("animal,date,notes,event,species,Notes\nA,2025-01-01,,intake,cat,").is_empty()
+}
+
+test "blank lines are skipped, but count in the line numbers" {
+  expect problems_in("\n\nanimal,date,species\n") == [`3: the header has no "event" column`]
+  expect problems_in(",,\n" + header + "A,2025-01-01,intake,cat,,,\n \n").is_empty()
+}
