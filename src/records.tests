@@ -91,3 +91,38 @@ test "blank lines are skipped, but count in the line numbers" {
   expect problems_in("\n\nanimal,date,species\n") == [`3: the header has no "event" column`]
   expect problems_in(",,\n" + header + "A,2025-01-01,intake,cat,,,\n \n").is_empty()
 }
+
+type Extra = notes | fee | unnamed
+type Position = Int where 0 <= it <= 9
+type Width = Int where 0 <= it <= 9
+
+test "spare columns and blank rows, wherever they are, only move the line numbers" (
+  extras: List<(Position, Extra)>,
+  blanks: List<(Position, Width)>,
+) {
+  var rows: List<List<Text>> = [
+    ["animal", "date", "event", "species", "born", "name", "home"],
+    ["A", "2025-01-01", "intake", "cat", "2020-06-01", "Miso", "Lee"],
+  ]
+  for (position, extra) in extras {
+    at = min(position, rows[0].size)
+    rows[0].insert(at, if extra == :unnamed { " " } else { extra.name })
+    rows[1].insert(at, "x")
+  }
+
+  for (position, width) in blanks {
+    rows.insert(position % (rows.size + 1), List.filled(width, " "))
+  }
+
+  line = 1 + (rows.find_where(row => row.has("A")) else panic("it's there"))
+  intake = Event { line, date: Date { year: 2025, month: 1, day: 1 }, kind: :intake, home: "Lee" }
+  born = Date.of(2020, 6, 1)
+  expect parse(rows.map(row => row.join(",")).join("\n"))
+    == [Animal { id: "A", name: "Miso", species: "cat", born, events: [intake] }]
+}
+
+test "a column that's read can't be given twice" {
+  column = each("animal", "date", "event", "species", "born", "name", "home")
+  expect problems_in("\n{column.upper_ascii()},{header}") is [problem]
+    and problem.starts_with("2: ")
+}
