@@ -30,6 +30,10 @@ pub data Problem { line: Int, message: Text }
 pub data BadRecords { problems: List<Problem> }
 
 const required_columns: [Str] = ["animal", "date", "event", "species"]
+const optional_columns: [Str] = ["born", "name", "home"]
+
+// `names` is the header, in lower case.
+data Row { line: Int, names: [Text], cells: [Text] }
 
 pub fn decode(file: [u8]) -> Str {
   file.utf8() else {
@@ -71,20 +75,17 @@ fn read_rows(text: Str, edit problems: List<Problem>) -> List<Animal> {
     every animal in result { is_in_date_order(animal.events) }
   }
 
-  var reader = csv.named_reader(text, csv.guess_separator(text))
-  reader.rename_columns(name => unicode.lower(unicode.trim(name)))
-  for column in required_columns {
-    if not reader.names.any(name => name == column) {
-      problems.push(Problem { line: 1, message: "the header has no \"{column}\" column" })
-    }
-  }
-
+  // A `named_reader` would refuse extra columns that share a name, and blank rows of other widths.
+  var reader = csv.reader(text, csv.guess_separator(text))
+  has_header = next_filled_row(edit reader)
+  names = if has_header { reader.row.map(name => unicode.lower(unicode.trim(name))) } else { [] }
+  for message in header_faults(names) { problems.push(Problem { line: reader.line, message }) }
   if not problems.is_empty() { return [] }
 
   var animals = Map<Text, Animal>()
-  while reader.next() {
-    if reader.row.all(it => it.is_blank()) { continue }
-    add_row(edit animals, reader) catch Problem(problem) { problems.push(problem) }
+  while next_filled_row(edit reader) {
+    row = Row { line: reader.line, names, cells: reader.row }
+    add_row(edit animals, row) catch Problem(problem) { problems.push(problem) }
   }
 
   // The sort is stable, since only the file says which of one day's events came first.
@@ -92,7 +93,28 @@ fn read_rows(text: Str, edit problems: List<Problem>) -> List<Animal> {
   animals.values()
 }
 
-fn add_row(edit animals: Map<Text, Animal>, row: csv.Reader) {
+fn next_filled_row(edit reader: csv.Reader) -> Bool {
+  while reader.next() {
+    if not reader.row.all(it => it.is_blank()) { return true }
+  }
+
+  false
+}
+
+fn header_faults(names: [Text]) -> List<Text> {
+  missing = required_columns.filter(column => not names.any(name => name == column))
+  doubled =
+    (required_columns + optional_columns).filter(column => names.count(name => name == column) > 1)
+  missing.map(column => "the header has no \"{column}\" column")
+    + doubled.map(column => "the header has more than one \"{column}\" column")
+}
+
+fn add_row(edit animals: Map<Text, Animal>, row: Row) {
+  if row.cells.size != row.names.size {
+    message = "this row has {row.cells.size.with_noun("cell", "cells")}, but the header has {row.names.size}"
+    fail Problem { line: row.line, message }
+  }
+
   id = cell(row, "animal")
   if id.is_empty() {
     fail Problem { line: row.line, message: "the animal's id is missing" }
@@ -111,7 +133,7 @@ fn add_row(edit animals: Map<Text, Animal>, row: csv.Reader) {
 }
 
 // Any of an animal's rows may describe it. If two disagree, an id was probably used twice.
-fn add_details(edit animal: Animal, row: csv.Reader) {
+fn add_details(edit animal: Animal, row: Row) {
   species = unicode.nfc(unicode.lower(cell(row, "species")))
   if not species.is_empty() {
     if not animal.species.is_empty() and animal.species != species {
@@ -149,9 +171,12 @@ fn identity_problem(animal: Animal) -> Problem? {
 }
 
 // An optional column that the file leaves out reads as empty.
-fn cell(row: csv.Reader, column: Str) -> Str { unicode.trim(row.get(column) else "") }
+fn cell(row: Row, column: Str) -> Str {
+  at = row.names.find_where(name => name == column) else return ""
+  unicode.trim(row.cells[at])
+}
 
-fn date_cell(row: csv.Reader, column: Str) -> Date {
+fn date_cell(row: Row, column: Str) -> Date {
   written = cell(row, column)
   Date.parse(written) else fail Problem {
     line: row.line,
@@ -159,7 +184,7 @@ fn date_cell(row: csv.Reader, column: Str) -> Date {
   }
 }
 
-fn kind_cell(row: csv.Reader) -> Kind {
+fn kind_cell(row: Row) -> Kind {
   written = cell(row, "event")
   Kind.all.first_where(kind => kind.word.equals_no_case_ascii(written)) else fail Problem {
     line: row.line,

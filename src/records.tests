@@ -126,3 +126,10 @@ test "a column that's read can't be given twice" {
   expect problems_in("\n{column.upper_ascii()},{header}") is [problem]
     and problem.starts_with("2: ")
 }
+
+test "each row of the wrong width is reported, since its cells may have slipped" {
+  expect problems_in(header + "A\nB,2025-01-01,intake,cat,,Miso,Lee,Kim\n") == [
+    "2: this row has 1 cell, but the header has 7",
+    "3: this row has 8 cells, but the header has 7",
+  ]
+}
