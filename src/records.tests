@@ -133,3 +133,10 @@ test "each row of the wrong width is reported, since its cells may have slipped"
     "3: this row has 8 cells, but the header has 7",
   ]
 }
+
+test "a species in capitals is the same, even if that changes its letters" {
+  rows = "A,2025-01-01,intake,Weißbauchigel,,,\nB,2025-01-01,intake,WEISSBAUCHIGEL,,,\n"
+    + "B,2025-01-02,move,weißbauchigel,,,\nC,2025-01-01,intake,ΣΚΎΛΟΣ,,,"
+  expect parse(header + rows).map(animal => animal.species)
+    == ["weißbauchigel", "weißbauchigel", "σκύλος"]
+}
