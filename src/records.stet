@@ -35,6 +35,13 @@ const optional_columns: [Str] = ["born", "name", "home"]
 // `names` is the header, in lower case.
 data Row { line: Int, names: [Text], cells: [Text] }
 
+// A species keeps its first spelling, in lower case, since its key may not be a word: ß becomes ss.
+data Spellings { by_key: Map<Text, Text> = Map() }
+
+fn Spellings.usual(edit self, written: Str) -> Text {
+  @by_key.get_or_insert_by(unicode.name_key(written), () => unicode.nfc(unicode.lower(written)))
+}
+
 pub fn decode(file: [u8]) -> Str {
   file.utf8() else {
     lines_before = file.split('\n').list().find_where(line => line.utf8() is none)
@@ -82,10 +89,10 @@ fn read_rows(text: Str, edit problems: List<Problem>) -> List<Animal> {
   for message in header_faults(names) { problems.push(Problem { line: reader.line, message }) }
   if not problems.is_empty() { return [] }
 
-  var animals = Map<Text, Animal>()
+  var animals = Map<Text, Animal>(), spellings = Spellings {}
   while next_filled_row(edit reader) {
     row = Row { line: reader.line, names, cells: reader.row }
-    add_row(edit animals, row) catch Problem(problem) { problems.push(problem) }
+    add_row(edit animals, edit spellings, row) catch Problem(problem) { problems.push(problem) }
   }
 
   // The sort is stable, since only the file says which of one day's events came first.
@@ -109,7 +116,7 @@ fn header_faults(names: [Text]) -> List<Text> {
     + doubled.map(column => "the header has more than one \"{column}\" column")
 }
 
-fn add_row(edit animals: Map<Text, Animal>, row: Row) {
+fn add_row(edit animals: Map<Text, Animal>, edit spellings: Spellings, row: Row) {
   if row.cells.size != row.names.size {
     message = "this row has {row.cells.size.with_noun("cell", "cells")}, but the header has {row.names.size}"
     fail Problem { line: row.line, message }
@@ -128,13 +135,13 @@ fn add_row(edit animals: Map<Text, Animal>, row: Row) {
   }
 
   edit animal = animals.get_or_insert(id, Animal { id })
-  add_details(edit animal, row)
+  add_details(edit animal, edit spellings, row)
   animal.events.push(event)
 }
 
 // Any of an animal's rows may describe it. If two disagree, an id was probably used twice.
-fn add_details(edit animal: Animal, row: Row) {
-  species = unicode.nfc(unicode.lower(cell(row, "species")))
+fn add_details(edit animal: Animal, edit spellings: Spellings, row: Row) {
+  species = spellings.usual(cell(row, "species"))
   if not species.is_empty() {
     if not animal.species.is_empty() and animal.species != species {
       message = "{animal.id}'s species is {species} here, but {animal.species} in a row above"
