@@ -200,7 +200,10 @@ pub fn Curve.median_ahead(self, waited: Size) -> Size? {
 
   now = @parts[waited]
   target = now.adopted().add(half_of(now.in_care))
-  @parts[waited..].find_where(parts => parts.adopted().compare(target) >= 0)
+  ahead = @parts[waited..]
+  found = ahead.partition_point(parts => parts.adopted().compare(target) < 0)
+  proof adoptions_never_fall(self, @days.size)
+  if found < ahead.size { found } else { none }
 }
 
 spec fn Curve.adopted_ahead(self, waited: Int, more: Int) -> Int {
@@ -319,5 +322,22 @@ proof fn in_care_is_not_negative(curve: Curve, day: Size) {
   if day > 0 {
     in_care_is_not_negative(curve, day - 1)
     in_care_shrinks(curve.before(day - 1), curve.days[day - 1], curve.before(day))
+  }
+}
+
+// This is why a median can be found by binary search.
+proof fn adoptions_never_fall(curve: Curve, days: Size) {
+  require days <= curve.days.size
+  claim every later in 0..days {
+    every earlier in 0..=later {
+      curve.parts[earlier].adopted().value() <= curve.parts[later].adopted().value()
+    }
+  }
+
+  if days > 0 {
+    adoptions_never_fall(curve, days - 1)
+    in_care_is_not_negative(curve, days - 1)
+    prove follows(curve.before(days - 1), curve.days[days - 1], curve.parts[days - 1])
+    prove curve.before(days - 1).adopted().value() <= curve.parts[days - 1].adopted().value()
   }
 }
