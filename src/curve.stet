@@ -20,6 +20,9 @@ pub type Share = Int where 0 <= it <= everyone
 data Parts { in_care: Integer, left: [Integer; 4] }
 
 fn Parts.on_arrival(whole: Integer) -> Parts {
+  // The other claims measure from here, so they can't tell if this is wrong.
+  claim result.in_care.value() == whole.value() and every part in result.left { part.value() == 0 }
+
   zero = Integer.from_int(0)
   Parts { in_care: whole, left: [zero, zero, zero, zero] }
 }
@@ -282,6 +285,18 @@ pub proof fn only_its_outcome_raises_a_share(
   prove follows(curve.before(day), curve.days[day], curve.parts[day])
   prove gain * curve.days[day].in_care
     == curve.before(day).in_care.value() * ending(all, day, outcome)
+}
+
+// If no stay has ended this way by `day`, nobody is shown as having done so.
+pub proof fn no_share_without_its_outcome(curve: Curve, all: [Span], outcome: Outcome, day: Size) {
+  require curve.is_of(all), day < curve.days.size
+  require every stay in all { stay.outcome != outcome or stay.days > day }
+
+  claim curve.parts[day].left[Int(outcome)].value() == 0
+  claim if curve.share(outcome, day) returns share { share == 0 }
+
+  if day > 0 { no_share_without_its_outcome(curve, all, outcome, day - 1) }
+  only_its_outcome_raises_a_share(curve, all, outcome, day)
 }
 
 spec fn is_longest(longest: Span, all: [Span]) -> Bool {
