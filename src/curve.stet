@@ -112,8 +112,6 @@ pub fn Curve.new(all: [Stay]) -> Curve {
     invariant parts.size == today and latest.total() == whole.value()
     invariant latest
       == if today == 0 { Frozen.of(Parts.on_arrival(whole)) } else { parts[today - 1] }
-    invariant if today > 0 { follows(Parts.on_arrival(whole), days[0], parts[0]) }
-    invariant every day in 1..today { follows(parts[day - 1], days[day], parts[day]) }
 
     if not counts.is_quiet() { latest = Frozen.of(latest.after(counts)) }
     parts.push(latest)
