@@ -14,6 +14,17 @@
 - **Which curve has to reach one half for a resident's median?** That of the animals in its group
   who waited longer than it has. So a resident can have a median ahead when its whole group has no
   median, as when many were transferred early, and the other way around.
+- **Should a curve go on after its longest stay has ended, if shorter ones are still waiting?** It
+  does, as is usual for this estimate. But with one cat transferred on day 5 and three that have
+  waited 4 days, it shows 100% transferred, and a 0% chance of adoption by day 365. It could stop at
+  the longest stay, or be marked where it rests on few stays.
+- **Should events after the as-of date be checked for contradictions?** They aren't, so that a plan
+  or a mistyped year doesn't stop the run. But an animal with intakes in January and March, and no
+  outcome between them, counts as waiting in February, with only the warning about rows left out.
+- **Should a file that's newest first be read backward within a day?** It isn't. So an intake and a
+  move on one day are refused in such a file, and two moves on one day leave the earlier home.
+- **Should an unlikely date be refused?** None is. An intake in 0025 is a wait of 2,000 years that
+  stretches the axis, and a placeholder birth date such as 1900-01-01 is "8 years and up".
 
 ## Rules that must always hold
 1. Changing foster homes never restarts a stay.
@@ -27,7 +38,8 @@
 
 ## Other rules
 - Waits are counted up to the latest record that isn't in the future, unless the user gives a date.
-  Rows after that date are left out, with a warning. The date can't be later than today.
+  Events after that date are left out, with a warning, though their rows may still give a species,
+  a birth date or a name. The date can't be later than today.
 - One animal's rows for one day happen in the file's order.
 - An intake after an adoption, a return or a transfer starts a new stay. Nothing follows a death.
 - Only the first of an animal's events that can't follow the earlier ones is reported. Events after
@@ -37,10 +49,14 @@
 - An estimate of the wait ahead is marked "only" if it comes from fewer than 10 stays.
 - An animal that leaves on a day still counts as remaining on that day, and so does one whose wait
   so far is exactly that long.
-- Once everyone in a group has left, its shares hold for all later days.
+- Blank rows are skipped. Any other row needs as many cells as the header.
+- If an animal's rows give different names, the last in the file is used. A move that names no home
+  leaves the home blank.
+- The chart shortens a long id, name, species or home in the residents' table. The summary doesn't.
 - Animals with no birth date form their own group, "age unknown". Case doesn't matter in a species,
-  but it does in an animal's id.
+  but it does in an animal's id. Any other difference, as in "cat" and "cats", makes another species.
 - In the daily CSV, the outcomes' counts are for that day alone, `waiting` is those whose wait so
   far ends on it, and the shares are totals up to its end.
 - The chart and the daily CSV are never saved over each other, the named records file, or any file
-  that holds exactly the records that were read, as from standard input.
+  that holds exactly the records that were read, as from standard input. That's refused before
+  anything is saved, unless the clash only shows once the chart exists, as with a link to it.

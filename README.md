@@ -65,7 +65,8 @@ Proved:
 - **Counts.** On each day, a group's counts of animals remaining, and of those leaving each way,
   match the events. A waiting animal is never counted as leaving.
 - **Shares.** Each day's shares follow from those counts exactly, and add up to everyone before
-  they're rounded. An outcome's share never falls, and only rises on a day when a stay ends that way.
+  they're rounded. An outcome's share starts at 0, never falls, and only rises on a day when a stay
+  ends that way.
 - **Medians.** There's a median exactly when the adoption curve reaches one half, and it's the first
   such day. The same goes for the wait ahead.
 - **Where an estimate stops.** It reaches the end of the group's longest stay, and goes further just
@@ -80,6 +81,7 @@ Only tested:
 - Reading the file, and refusing a bad row, or details that disagree, such as two birth dates.
 - The messages and their line numbers, an animal's name and latest home, and the order of rows.
 - Passing on the options, and never saving over the records.
+- The totals of stays and outcomes in the summary and the headings, and the CSV's `waiting` column.
 - Writing the figures into the summary, the chart and the CSV. Tests make up shelters with several
   species, ages and repeat stays, and read back the counts under the axis, with and without `--days`,
   and the curves, bands, medians and tables.

@@ -125,8 +125,8 @@ pub fn Curve.remaining(self, day: Size) -> Size {
   if day < @days.size { @days[day].in_care } else { 0 }
 }
 
-// Returns the day of the curve whose figures hold on `day`. Once everyone has left, they're final.
-// But if the longest stay is still going, nothing is known of the days after it.
+// Returns the day of the curve whose figures hold on `day`. Once the longest stays have ended,
+// they're final. But if one of those is still going, nothing is known of the days after it.
 fn Curve.known_day(self, day: Int) -> Size? {
   require day >= 0
   claim if day < @days.size { result == day }
