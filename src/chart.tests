@@ -35,6 +35,15 @@ test "a curve steps up on an adoption's day, and stops at the longest wait" {
   expect found(picture, "tick", "points='", "'") == ["550,376.3 550,386.3"]
 }
 
+test "while an animal waits, a curve and its bands hold level only to the end of the span" {
+  rows = "A,2025-01-25,intake,cat\nA,2025-01-27,adoption,\nB,2025-01-30,intake,cat"
+
+  // The span is 6 days. Each is 60 wide in the curve, from 190, and 2 wide in a band, from 780.
+  expect found(chart_of(rows, 9), "curve", "points='", "'") == ["190,468 310,468 310,208 550,208"]
+  expect found(chart_of(rows, 89), "band adopted", "points='", "'")
+    == ["780,376 784,376 784,270 792,270 792,376"]
+}
+
 test "a short axis cuts the curve off" {
   picture = chart_of(three_cats, 1)
   expect found(picture, "curve", "points='", "'") == ["190,468 730,468"]

@@ -126,6 +126,121 @@ test "long-term residents are listed with the wait ahead, longest first" with sc
   })
 }
 
+test "five days of records give no forecast for a year" with scenarios {
+  rows = """
+    C1,2025-01-01,intake,cat,,,
+    C2,2025-01-02,intake,cat,,,
+    C3,2025-01-02,intake,cat,,,
+    C4,2025-01-02,intake,cat,,,
+    C1,2025-01-06,transfer,,,,
+    """
+  with_records(rows, () => {
+    expect run_command("in.csv --long-term 4") == CommandResult {
+      stdout: """
+        4 stays as of 2025-01-06
+
+        Species  Age          Stays  adopted  returned  transferred  died  still waiting
+        cat      age unknown      4        0         0            1     0              3
+
+        Chance of adoption
+        Species  Age          by day 30  by day 90  by day 180  by day 365  Median wait
+        cat      age unknown          -          -           -           -  not reached
+
+        3 animals have been waiting for 4 days or more
+        Chances of adoption come from the longer stays of the same species and age.
+        Animal  Species  Age          Home  Waited  Next 30 days  Next 90 days  Median ahead     Based on
+        C2      cat      age unknown        4 days             -             -   not reached  only 1 stay
+        C3      cat      age unknown        4 days             -             -   not reached  only 1 stay
+        C4      cat      age unknown        4 days             -             -   not reached  only 1 stay
+
+        """,
+    }
+  })
+}
+
+test "a span of 30 days gives a figure by day 30, and one of 29 doesn't" with scenarios {
+  rows = """
+    C1,2025-01-01,intake,cat,,,
+    C1,2025-01-11,adoption,,,,
+    C2,2025-01-30,intake,cat,,,
+    C3,2025-01-31,intake,cat,,,
+    D1,2025-01-02,intake,dog,,,
+    D1,2025-01-12,adoption,,,,
+    D2,2025-01-31,intake,dog,,,
+    """
+  with_records(rows, () => {
+    expect run_command("in.csv --long-term 0") == CommandResult {
+      stdout: """
+        5 stays as of 2025-01-31
+
+        Species  Age          Stays  adopted  returned  transferred  died  still waiting
+        cat      age unknown      3        1         0            0     0              2
+        dog      age unknown      2        1         0            0     0              1
+
+        Chance of adoption
+        Species  Age          by day 30  by day 90  by day 180  by day 365  Median wait
+        cat      age unknown       100%          -           -           -      10 days
+        dog      age unknown          -          -           -           -      10 days
+
+        3 animals have been waiting for 0 days or more
+        Chances of adoption come from the longer stays of the same species and age.
+        Animal  Species  Age          Home  Waited  Next 30 days  Next 90 days  Median ahead      Based on
+        C2      cat      age unknown         1 day             -             -        9 days   only 1 stay
+        C3      cat      age unknown        0 days          100%             -       10 days  only 2 stays
+        D2      dog      age unknown        0 days             -             -       10 days   only 1 stay
+
+        """,
+    }
+  })
+}
+
+test "each group's estimate has its own end, by the as-of date" with scenarios {
+  rows = """
+    K1,2025-01-01,intake,cat,2024-11-01,,
+    K1,2025-01-21,adoption,,,,
+    K2,2025-02-01,intake,cat,2024-11-01,,
+    K2,2025-03-13,transfer,,,,
+    K3,2025-07-10,intake,cat,2025-05-01,,
+    C1,2025-06-10,intake,cat,2020-01-01,,
+    C1,2025-06-30,adoption,,,,
+    C2,2025-07-10,intake,cat,2020-01-01,,
+    C2,2025-08-01,adoption,,,,
+    D1,2025-07-10,intake,dog,,,
+    D1,2025-07-15,adoption,,,,
+    R1,2024-01-01,intake,rabbit,,,
+    R1,2024-01-11,adoption,,,,
+    R2,2025-06-10,intake,rabbit,,,
+    """
+  with_records(rows, () => {
+    expect run_command("in.csv --as-of 2025-07-20 --long-term 10") == CommandResult {
+      stdout: """
+        8 stays as of 2025-07-20
+
+        Species  Age           Stays  adopted  returned  transferred  died  still waiting
+        cat      under 1 year      3        1         0            1     0              1
+        cat      1 to 7 years      2        1         0            0     0              1
+        dog      age unknown       1        1         0            0     0              0
+        rabbit   age unknown       2        1         0            0     0              1
+
+        Chance of adoption
+        Species  Age           by day 30  by day 90  by day 180  by day 365  Median wait
+        cat      under 1 year        50%        50%         50%           -      20 days
+        cat      1 to 7 years       100%          -           -           -      20 days
+        dog      age unknown        100%       100%        100%        100%       5 days
+        rabbit   age unknown         50%          -           -           -      10 days
+
+        3 animals have been waiting for 10 days or more
+        Chances of adoption come from the longer stays of the same species and age.
+        Animal  Species  Age           Home   Waited  Next 30 days  Next 90 days  Median ahead      Based on
+        R2      rabbit   age unknown         40 days             -             -   not reached      no stays
+        C2      cat      1 to 7 years        10 days          100%             -       10 days   only 1 stay
+        K3      cat      under 1 year        10 days           50%           50%       10 days  only 2 stays
+
+        """,
+    }
+  })
+}
+
 // Saves the chart, and returns the words of each label that has this class.
 fn chart_labels(args: Str, class: Str) -> List<Text> {
   expect run_command("in.csv --chart out.svg {args}").exit_code == 0
