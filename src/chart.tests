@@ -1,6 +1,5 @@
-import ./curve { Curve }
 import ./records
-import ./samples { Sample }
+import ./samples { Days, Sample, Visit }
 import ./shelter
 import ./stays { Outcome }
 
@@ -190,18 +189,24 @@ fn lines_in(picture: Str, class: Str, across: F64, down: F64) -> List<List<(F64,
 // Coordinates are rounded to a tenth, and every plot is over 100 each way.
 const rounding = 0.0005
 
-fn expect_steps(line: [(F64, F64)], curve: Curve, outcomes: [Outcome], axis_end: AxisEnd) {
+fn expect_steps(
+  line: [(F64, F64)],
+  sample: Sample,
+  group: Group,
+  outcomes: [Outcome],
+  axis_end: AxisEnd,
+) {
   for at in 1..line.size {
     expect line[at].0 == line[at - 1].0 or line[at].1 == line[at - 1].1
   }
 
   for day in 0..=axis_end {
     x = F64(day) / F64(axis_end)
-    expect (x <= line[line.size - 1].0 + rounding) == curve.reaches(day)
-    if not curve.reaches(day) { return }
+    expect (x <= line[line.size - 1].0 + rounding) == sample.reaches(group, day)
+    if not sample.reaches(group, day) { return }
 
     (_, level) = line.last_where(corner => corner.0 <= x + rounding) else panic("it begins at 0")
-    share = outcomes.filter_map(outcome => curve.share(outcome, day)).sum(part => Int(part))
+    share = outcomes.filter_map(outcome => group.curve.share(outcome, day)).sum(part => Int(part))
     expect (level - F64(share) / 10_000.0).abs() <= rounding
   }
 }
@@ -210,11 +215,25 @@ test "each curve and band is at its own group's share on every day" (
   sample: Sample,
   axis_end: AxisEnd,
 ) {
+  expect_lines(sample, axis_end)
+}
+
+test "a new shelter's curve and bands stop where its records do" (
+  visits: List<Visit>,
+  days_open: Days,
+  axis_end: AxisEnd,
+) {
+  expect_lines(samples.new_shelter(visits, days_open), axis_end)
+}
+
+fn expect_lines(sample: Sample, axis_end: AxisEnd) {
   picture = draw(sample.groups(), sample.date(), 90, LastDay(axis_end))
   groups = sample.expected()
   curves = lines_in(picture, "curve", 540.0, -260.0)
   expect found(picture, "curve", "class='curve ", "'") == groups.map(group => "{group.age.name}")
-  for at, group in groups { expect_steps(curves[at], group.curve, [:adopted], axis_end) }
+  for at, group in groups {
+    expect_steps(curves[at], sample, group, [:adopted], axis_end)
+  }
 
   bands: List<(Text, F64, List<Outcome>)> = [
     ("adopted", -106.0, [:adopted]),
@@ -225,8 +244,13 @@ test "each curve and band is at its own group's share on every day" (
   for (name, down, outcomes) in bands {
     for at, band in lines_in(picture, "band {name}", 178.0, down) {
       // The last corner only closes the shape.
-      expect_steps(band[..band.size - 1], groups[at].curve, outcomes, axis_end)
+      expect_steps(band[..band.size - 1], sample, groups[at], outcomes, axis_end)
     }
+  }
+
+  // The band for those in care lies behind the others, and ends where they do.
+  for at, band in lines_in(picture, "band in-care", 178.0, -106.0) {
+    expect_steps([band[0], band[band.size - 1]], sample, groups[at], [], axis_end)
   }
 
   // A band would hide any smaller one that was drawn before it.

@@ -1,4 +1,4 @@
-import ./samples { Sample }
+import ./samples { Days, Sample, Visit }
 
 // Returns the rows below the headings of one of the summary's tables, with a bar between cells.
 fn rows_of(summary: Str, heading: Str) -> List<Text> {
@@ -21,4 +21,23 @@ test "each row of the summary has its own group's figures" (sample: Sample) {
   summary = text(sample.groups(), sample.date(), 90)
   expect rows_of(summary, "still waiting") == counts
   expect rows_of(summary, "Median wait") == chances
+}
+
+test "a chance is a dash just when the records don't reach its day" (
+  visits: List<Visit>,
+  days_open: Days,
+) {
+  sample = samples.new_shelter(visits, days_open)
+  [cats] = sample.expected() else return
+  summary = text(sample.groups(), sample.date(), 0)
+  chances = rows_of(summary, "Median wait")[0]
+  expect chances.split('|').map(cell => cell != "-")[2..6]
+    == [30, 90, 180, 365].map(day => sample.reaches(cats, day))
+
+  waits = cats.guests.filter(cat => cat.stay.outcome is none).map(cat => cat.stay.days)
+  for at, waited in waits.sorted().reversed() {
+    resident = rows_of(summary, "Based on")[at]
+    expect resident.split('|').map(cell => cell != "-")[5..7]
+      == [30, 90].map(more => sample.reaches(cats, waited + more))
+  }
 }

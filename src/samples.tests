@@ -35,6 +35,13 @@ pub type Moves = List<Days> where it.size <= 2
 pub type RowOrder = by_animal | oldest_first | newest_first
 pub data Sample { stories: List<Story>, as_of: AsOf, order: RowOrder }
 
+// One group of cats, with a visit each. In a drawn Sample, a group's longest stay has seldom ended
+// while a shorter one is still waiting, but here it often has.
+pub fn new_shelter(visits: [Visit], days_open: Days) -> Sample {
+  stories = visits.map(visit => Story { species: :cat, birthday: none, visits: [visit] })
+  Sample { stories, as_of: days_open, order: :by_animal }
+}
+
 const day_zero = Date { year: 2025, month: 1, day: 1 }
 
 fn date_of(day: Int) -> Date { day_zero.plus_days(day) else panic("a story is short") }
@@ -133,4 +140,13 @@ pub fn Sample.expected(self) -> List<Group> {
   }
 
   found
+}
+
+// Whether a group should have figures for this day.
+pub fn Sample.reaches(self, group: Group, day: Int) -> Bool {
+  all = group.guests.map(guest => guest.stay)
+  waits = all.filter(stay => stay.outcome is none).map(stay => stay.days)
+  longest = all.map(stay => stay.days).max() else panic("a group isn't empty")
+  if waits.has(longest) { return day <= longest }
+  waits.is_empty() or all.any(stay => stay.start <= date_of(@as_of - day))
 }

@@ -217,6 +217,33 @@ pub proof fn counts_match_the_records(animals: [Animal], as_of: Date, at: Size, 
   spans_in_group(guests(animals, as_of), group)
 }
 
+// While any of a group is waiting, it has no figure for a day that none of its stays could have
+// reached by `as_of`. `Plot.steps` only draws on the days that a curve reaches.
+pub proof fn no_figure_outruns_the_records(
+  animals: [Animal],
+  as_of: Date,
+  at: Size,
+  outcome: Outcome,
+  waited: Size,
+  day: Size,
+) {
+  require guests(animals, as_of) returns all and groups(all) returns _ and at < groups(all).size
+
+  spec group = groups(guests(animals, as_of))[at]
+  spec recorded = group.on_record(animals, as_of)
+
+  require recorded.any(stay => stay.outcome is none), waited < group.curve.days.size
+  require every stay in recorded { days_between(stay.start, as_of) < day }
+
+  claim waited < day and not group.curve.reaches(day)
+  claim group.curve.share(outcome, day) is none
+  claim group.curve.share_ahead(waited, day - waited) is none
+  claim if group.curve.median() is some(median) { median < day }
+  claim if group.curve.median_ahead(waited) is some(more) { waited + more < day }
+
+  counts_match_the_records(animals, as_of, at, day)
+}
+
 proof fn spans_in_group(all: [Guest], group: Group) {
   claim all.filter(guest => group.is_for(guest.entry())).map(guest => guest.stay.span())
     == all.map(guest => guest.entry()).filter(entry => group.is_for(entry)).map(entry => entry.span)
