@@ -14,10 +14,6 @@
 - **Which curve has to reach one half for a resident's median?** That of the animals in its group
   who waited longer than it has. So a resident can have a median ahead when its whole group has no
   median, as when many were transferred early, and the other way around.
-- **Should a curve go on after its longest stay has ended, if shorter ones are still waiting?** It
-  does, as is usual for this estimate. But with one cat transferred on day 5 and three that have
-  waited 4 days, it shows 100% transferred, and a 0% chance of adoption by day 365. It could stop at
-  the longest stay, or be marked where it rests on few stays.
 - **Should events after the as-of date be checked for contradictions?** They aren't, so that a plan
   or a mistyped year doesn't stop the run. But an animal with intakes in January and March, and no
   outcome between them, counts as waiting in February, with only the warning about rows left out.
@@ -35,6 +31,9 @@
    that the curve does.
 6. Records that contradict each other are reported by line. They're never guessed at or dropped.
 7. No estimate reaches beyond a group's longest stay while that animal is still waiting.
+8. While any animal in a group is waiting, no figure, line or band for that group reaches past its
+   span, the days from the start of its earliest stay to the as-of date.
+9. Where an estimate ends only decides which figures are shown. It never changes one.
 
 ## Other rules
 - Waits are counted up to the latest record that isn't in the future, unless the user gives a date.

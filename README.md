@@ -47,7 +47,17 @@ optional, extra ones are ignored, and an animal's details only need to be on one
 - **Animals remaining** on a day are the stays that lasted at least that long. Arrival is day 0.
 - A resident's **median ahead** is the further wait by which half of the longer stays of its species
   and age are adopted. "Based on" counts those stays. With only a few, the figures can be far off.
-- A **dash** means that the records don't reach that far.
+- A **dash** means that the records don't reach that far. A resident's chance is a dash if its wait
+  so far, plus the 30 or 90 days, is past the end of its group's estimate.
+
+Each group's **span** is the days from the start of its earliest stay to the as-of date. Its
+figures, lines and bands end as follows, even if `--days` makes the axis longer.
+
+| Who in the group is still waiting | Where the estimate ends |
+|-|-|
+| An animal whose stay is as long as any | It ends with that stay. |
+| Only animals with shorter stays | It holds level after the longest stay, up to and including the day equal to the span. |
+| Nobody | It holds level without end. |
 
 ## What's proved, and what's tested
 The proofs begin with each animal's events, once they've been read from the file, and end with the
@@ -69,8 +79,9 @@ Proved:
   ends that way.
 - **Medians.** There's a median exactly when the adoption curve reaches one half, and it's the first
   such day. The same goes for the wait ahead.
-- **Where an estimate stops.** It reaches the end of the group's longest stay, and goes further just
-  when no stay of that length is still waiting. No share, median or stepped line goes beyond that.
+- **Where an estimate stops.** It ends just where the table above says, and no share, median or
+  stepped line goes beyond that. So while any of a group is waiting, none goes past its span. That
+  the lines and bands are drawn all the way to the end is only tested.
 - **Residents.** Each animal that's still waiting, and has reached the long-term limit, is listed
   once, and no other is. Its figures come from its own group's curve.
 

@@ -6,6 +6,7 @@
 // The arithmetic is exact, because small groups often land on exactly one half, and rounding would
 // then decide whether there's a median.
 import big { Integer }
+import time { Date, days_between }
 import ./census { Day }
 import ./stays { Outcome, Span, Stay }
 
@@ -77,7 +78,12 @@ fn common_denominator(days: [Day]) -> Integer {
 }
 
 // Both lists have an item for each day, up to the end of the longest stay.
-pub type Curve { pub readonly days: List<Day>, whole: Integer, parts: List<Frozen<Parts>> }
+pub type Curve {
+  pub readonly days: List<Day>,
+  whole: Integer,
+  parts: List<Frozen<Parts>>,
+  group_span: Size?,  // This is none if nobody is waiting.
+}
   claim @whole.value() > 0 and @parts.size == @days.size
 
   // Nobody is lost or counted twice.
@@ -86,12 +92,31 @@ pub type Curve { pub readonly days: List<Day>, whole: Integer, parts: List<Froze
   claim if @parts.size > 0 { follows(Parts.on_arrival(@whole), @days[0], @parts[0]) }
   claim every day in 1..@parts.size { follows(@parts[day - 1], @days[day], @parts[day]) }
 
-// Whether a curve's days and counts are those of these stays.
+// Whether a curve's days, counts and span are those of these stays.
 pub spec fn Curve.is_of(self, all: [Span]) -> Bool {
-  if all.any(stay => stay.days >= @days.size) { return false }
-  every day, counts in @days {
+  are_counts_of(@days, all) and is_group_span(@group_span, all)
+}
+
+spec fn are_counts_of(days: [Day], all: [Span]) -> Bool {
+  if all.any(stay => stay.days >= days.size) { return false }
+  every day, counts in days {
     counts.in_care == all.count(stay => stay.days >= day)
       and every outcome: Outcome { counts.leaving[Int(outcome)] == ending(all, day, outcome) }
+  }
+}
+
+// A group's span runs from its earliest start to the date that a waiting stay has reached.
+spec fn is_group_span(group_span: Size?, all: [Span]) -> Bool {
+  opaque
+  span = group_span else return every stay in all { stay.outcome is not none }
+  any waiting in all {
+    waiting.outcome is none
+      and (every stay in all {
+        days_between(stay.start, waiting.start) + waiting.days <= span
+      })
+      and (any stay in all {
+        days_between(stay.start, waiting.start) + waiting.days == span
+      })
   }
 }
 
@@ -106,6 +131,7 @@ pub fn Curve.new(all: [Stay]) -> Curve {
   claim every day: Size { result.remaining(day) == all.count(stay => stay.days >= day) }
 
   days = census.by_day(all)
+  prove are_counts_of(days, all.map(stay => stay.span()))
   whole = common_denominator(days)
   var latest = Frozen.of(Parts.on_arrival(whole)), parts = List<Frozen<Parts>>()
   for today, counts in days {
@@ -117,7 +143,17 @@ pub fn Curve.new(all: [Stay]) -> Curve {
     parts.push(latest)
   }
 
-  Curve { days, whole, parts }
+  Curve { days, whole, parts, group_span: span_while_waiting(all) }
+}
+
+// If any stay is still waiting, returns the days from the earliest start to the as-of date, which
+// is the date that every waiting stay runs to.
+fn span_while_waiting(all: [Stay]) -> Size? {
+  claim is_group_span(result, all.map(stay => stay.span()))
+
+  waiting = try all.first_where(stay => stay.outcome is none)
+  earliest = all.min_by(stay => stay.start) else panic("one of them is waiting")
+  days_between(earliest.start, waiting.start) + waiting.days
 }
 
 // Counts the stays that have lasted at least until `day`.
@@ -125,8 +161,15 @@ pub fn Curve.remaining(self, day: Size) -> Size {
   if day < @days.size { @days[day].in_care } else { 0 }
 }
 
-// Returns the day of the curve whose figures hold on `day`. Once the longest stays have ended,
-// they're final. But if one of those is still going, nothing is known of the days after it.
+// Returns the estimate's last day, or none if it has no end. If one of the longest stays is still
+// going, nothing is known of the days after it. If only a shorter one is, the figures hold for as
+// long as the group has been on record. With nobody waiting, they're final.
+pub fn Curve.end(self) -> Size? {
+  last = try @days.last()
+  if last.leaving.sum() < last.in_care { @days.size - 1 } else { @group_span }
+}
+
+// Returns the day of the curve whose figures hold on `day`, if the estimate reaches that far.
 fn Curve.known_day(self, day: Int) -> Size? {
   require day >= 0
   claim if day < @days.size { result == day }
@@ -137,9 +180,9 @@ fn Curve.known_day(self, day: Int) -> Size? {
   }
 
   if day < @days.size { return day }
-  last = try @days.last()
-  proof in_care_shrinks(@before(@days.size - 1), last, @parts[@days.size - 1])
-  if last.leaving.sum() == last.in_care { @days.size - 1 } else { none }
+  last = try Size.of(@days.size - 1)
+  proof in_care_shrinks(@before(last), @days[last], @parts[last])
+  if @end() is some(end) and day > end { none } else { last }
 }
 
 pub fn Curve.reaches(self, day: Size) -> Bool { @known_day(day) is not none }
@@ -231,15 +274,32 @@ fn share_of(part: Integer, whole: Integer) -> Share {
   scaled.quotient.to_int() else panic("a part is at most the whole")
 }
 
-// An estimate reaches the end of the longest stay, and goes beyond it just when no stay of that
-// length is still waiting.
-pub proof fn reach_follows_the_stays(curve: Curve, all: [Span], longest: Span, day: Size) {
+// An estimate ends with the longest stay if one of that length is still waiting, and with the
+// group's span if only a shorter one is. With nobody waiting, it has no end.
+pub proof fn reach_follows_the_stays(
+  curve: Curve,
+  all: [Span],
+  longest: Span,
+  as_of: Date,
+  day: Size,
+) {
   require curve.is_of(all), is_longest(longest, all)
+  require every stay in all { stay.is_as_of(as_of) }
 
-  claim curve.reaches(day) == (day <= longest.days or ending(all, longest.days, none) == 0)
+  claim curve.reaches(day)
+    == if ending(all, longest.days, none) > 0 {
+      day <= longest.days
+    } else if all.any(stay => stay.outcome is none) {
+      all.any(stay => day <= days_between(stay.start, as_of))
+    } else {
+      true
+    }
 
   ends_with_longest(curve, all, longest)
   last_day_adds_up(all, longest.days)
+  prove curve.end()
+    == if ending(all, longest.days, none) > 0 { some(longest.days) } else { curve.group_span }
+  span_runs_to_as_of(curve.group_span, all, as_of, day)
 }
 
 // While the longest stay is still waiting, no share or median is given for a day beyond it.
@@ -261,7 +321,7 @@ pub proof fn nothing_is_estimated_past_a_wait(
 
   ends_with_longest(curve, all, longest)
   prove ending(all, longest.days, none) > 0
-  reach_follows_the_stays(curve, all, longest, curve.days.size)
+  last_day_adds_up(all, longest.days)
 }
 
 // A share only rises on a day when a stay ended that way, and it never falls. So neither a waiting
@@ -304,6 +364,14 @@ spec fn is_longest(longest: Span, all: [Span]) -> Bool {
 proof fn ends_with_longest(curve: Curve, all: [Span], longest: Span) {
   require curve.is_of(all), is_longest(longest, all)
   claim curve.days.size == longest.days + 1
+}
+
+proof fn span_runs_to_as_of(group_span: Size?, all: [Span], as_of: Date, day: Size) {
+  require is_group_span(group_span, all), every stay in all { stay.is_as_of(as_of) }
+  claim (group_span is not none) == all.any(stay => stay.outcome is none)
+  claim if group_span is some(span) {
+    (day <= span) == all.any(stay => day <= days_between(stay.start, as_of))
+  }
 }
 
 proof fn last_day_adds_up(all: [Span], day: Int) {

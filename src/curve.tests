@@ -25,9 +25,16 @@ test "an animal that was transferred has no chance left" {
 }
 
 test "once everyone has left, the shares hold for every later day" {
-  finished = stays_of([(1, :adopted), (1, none), (2, :died)])
-  expect Curve(finished).share(:adopted, 365) == 3333
+  finished = stays_of([(1, :adopted), (1, :transferred), (2, :died)])
+  expect Curve(finished).share(:adopted, each(365, Size.largest())) == 3333
   expect Curve(finished + stays_of([(2, none)])).share(:adopted, 3) is none
+}
+
+test "the shares hold to the end of the span, unless a wait is as long as any stay" {
+  all = stays_of([(1, :adopted), (1, none), (2, :died)], days_ago: 363)
+  expect Curve(all).share(:adopted, 365) == 3333
+  expect Curve(all).share(:adopted, 366) is none
+  expect Curve(all + stays_of([(2, none)])).share(:adopted, 3) is none
 }
 
 test "exactly one half is enough for a median, and just under isn't" {
@@ -73,12 +80,15 @@ test "the shares match a plain model" (lengths: List<(ShortStay, Outcome?)>, out
 test "the wait ahead is estimated from the longer stays alone" (
   lengths: List<(ShortStay, Outcome?)>,
   waited: ShortStay,
+  days_ago: ShortStay,
 ) {
-  all = stays_of(lengths.map(((days, end)) => (Int(days), end))) + stays_of([(waited, none)])
-  longer =
-    all.filter(stay => stay.days > waited).map(stay => Stay { ..stay, days: stay.days - waited })
+  all = stays_of(lengths.map(((days, end)) => (Int(days), end)), days_ago)
+    + stays_of([(waited, none)])
+  longer = all.filter(stay => stay.days > waited).map(stay => (stay.days - waited, stay.outcome))
   curve = Curve(all)
-  ahead = Curve(longer)
+
+  // The resident changes no share, but since it's waiting, the estimate has an end.
+  ahead = Curve(stays_of(longer, days_ago) + stays_of([(0, none)]))
   expect curve.remaining(waited + 1) == longer.size
   expect curve.median_ahead(waited) == ahead.median()
   for more in 1..=13 {

@@ -237,6 +237,7 @@ test "each group's estimate has its own end, by the as-of date" with scenarios {
         K3      cat      under 1 year        10 days           50%           50%       10 days  only 2 stays
 
         """,
+      stderr: "how-long: left out 1 row dated after 2025-07-20, first on line 10\n",
     }
   })
 }

@@ -40,7 +40,7 @@ pub fn Plot.steps(self, curve: Curve, outcomes: [Outcome]) -> List<(Int, Int)> {
     level = total
   }
 
-  corners.push((if curve.reaches(@last_day) { @last_day } else { last_seen }, level))
+  corners.push((min(curve.end() else @last_day, @last_day), level))
   corners
 }
 

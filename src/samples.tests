@@ -5,9 +5,12 @@ import ./records
 import ./shelter { Age, Group, Guest }
 import ./stays { Outcome, Stay }
 
-// Makes a stay of each length and outcome.
-pub fn stays_of(lengths: [(Int, Outcome?)]) -> List<Stay> {
-  lengths.map(((days, outcome)) => Stay { start: Date.from_day_number(0), days, outcome })
+// Makes a stay of each length and outcome, as of `day_zero`. The outcomes were `days_ago`.
+pub fn stays_of(lengths: [(Int, Outcome?)], days_ago: Int = 0) -> List<Stay> {
+  lengths.map(((days, outcome)) => {
+    end = if outcome is none { 0 } else { -days_ago }
+    Stay { start: date_of(end - days), days, outcome }
+  })
 }
 
 // Puts a bar between the cells in a line of the summary.

@@ -95,6 +95,11 @@ pub fn guests(animals: [Animal], as_of: Date) -> List<Guest> {
     result.map(guest => guest.entry()) == animals.flat_map(animal => entries_of(animal, as_of))
   }
 
+  // Every wait runs to the same date, which a group's span is measured to.
+  claim if succeeds {
+    every guest in result { guest.stay.span().is_as_of(as_of) }
+  }
+
   // An animal whose records contradict each other is reported, and never just left out.
   claim succeeds == every animal in animals { stays.is_possible(animal.events, as_of) }
   claim if fails BadRecords(bad) {
@@ -212,6 +217,7 @@ pub proof fn counts_match_the_records(animals: [Animal], as_of: Date, at: Size, 
   spec group = groups(guests(animals, as_of))[at]
   spec recorded = group.on_record(animals, as_of)
   claim group.curve.is_of(recorded)
+  claim every stay in recorded { stay.is_as_of(as_of) }
   claim group.curve.remaining(day) == recorded.count(span => span.days >= day)
 
   spans_in_group(guests(animals, as_of), group)
@@ -242,6 +248,8 @@ pub proof fn no_figure_outruns_the_records(
   claim if group.curve.median_ahead(waited) is some(more) { waited + more < day }
 
   counts_match_the_records(animals, as_of, at, day)
+  longest = recorded.max_by(stay => stay.days) else return
+  curve.reach_follows_the_stays(group.curve, recorded, longest, as_of, day)
 }
 
 proof fn spans_in_group(all: [Guest], group: Group) {

@@ -101,6 +101,12 @@ pub spec data Span { start: Date, days: Int, outcome: Outcome? }
 
 pub spec fn Stay.span(self) -> Span { Span { start: @start, days: @days, outcome: @outcome } }
 
+// A waiting stay runs to `as_of`, and any other has ended by then.
+pub spec fn Span.is_as_of(self, as_of: Date) -> Bool {
+  elapsed = days_between(@start, as_of)
+  0 <= @days <= elapsed and (@outcome is not none or @days == elapsed)
+}
+
 // An animal's comings and goings up to `as_of`. A move is neither.
 spec fn turns(events: [Event], as_of: Date) -> [Event] {
   events.filter(event => event.kind != :move).filter(event => days_between(event.date, as_of) >= 0)
