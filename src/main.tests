@@ -51,6 +51,82 @@ test "bad records exit with 1, and a file that can't be read with 2" with scenar
   })
 }
 
+fn expect_refusal(rows: Str, message: Str, args: Str = "") {
+  with_records(rows, () => {
+    expect run_command("in.csv --chart out.svg --daily out.csv {args}")
+      == CommandResult { exit_code: 1, stderr: "how-long: {message}\n" }
+    expect read_file("out.svg") is none and read_file("out.csv") is none
+  })
+}
+
+test "an intake in the year 25 is refused" with scenarios {
+  rows = """
+    C1,0025-01-04,intake,cat,,,
+    C2,2025-01-04,intake,cat,,,
+    C2,2025-02-04,adoption,,,,
+    """
+  expect_refusal(
+    rows,
+    `line 2: "0025-01-04" under "date" is before 1980-01-01, the earliest allowed`,
+  )
+}
+
+test "an event on the last day of 1979 is refused" with scenarios {
+  rows = """
+    T1,1979-12-31,intake,tortoise,1910-01-01,,
+    T1,1980-02-10,adoption,,,,
+    """
+  expect_refusal(
+    rows,
+    `line 2: "1979-12-31" under "date" is before 1980-01-01, the earliest allowed`,
+  )
+}
+
+const early_birth = `under "born" is before 1910-01-01, the earliest allowed`
+  + " (leave the cell empty if the birth date is unknown)"
+
+test "a spreadsheet's placeholder birth date is refused" with scenarios {
+  rows = """
+    C1,2025-01-04,intake,cat,,,
+    C2,2025-01-04,intake,cat,1900-01-01,,
+    C2,2025-02-04,adoption,,,,
+    """
+  expect_refusal(rows, `line 3: "1900-01-01" ` + early_birth)
+}
+
+test "a birth on the last day of 1909 is refused, even in a row after the as-of date"
+    with scenarios {
+  rows = """
+    C1,2025-01-04,intake,cat,,,
+    T1,2025-03-01,intake,tortoise,1909-12-31,,
+    """
+  expect_refusal(rows, `line 3: "1909-12-31" ` + early_birth, "--as-of 2025-02-01")
+}
+
+test "the earliest dates allowed are accepted" with scenarios {
+  rows = """
+    T1,1980-01-01,intake,tortoise,1910-01-01,,
+    T1,1980-02-10,adoption,,,,
+    """
+  with_records(rows, () => {
+    expect run_command("in.csv") == CommandResult {
+      stdout: """
+        1 stay as of 1980-02-10
+
+        Species   Age             Stays  adopted  returned  transferred  died  still waiting
+        tortoise  8 years and up      1        1         0            0     0              0
+
+        Chance of adoption
+        Species   Age             by day 30  by day 90  by day 180  by day 365  Median wait
+        tortoise  8 years and up         0%       100%        100%        100%      40 days
+
+        0 animals have been waiting for 90 days or more
+
+        """,
+    }
+  })
+}
+
 test "contradictions are reported for each animal" with scenarios {
   with_records("B,2025-01-02,adoption,cat,,,\nA,2025-01-01,move,cat,,,\n", () => {
     expect run_command("in.csv") == CommandResult {
