@@ -58,6 +58,11 @@ pub fn parse(text: Str) -> List<Animal> {
     every animal in result { is_in_date_order(animal.events) }
   }
 
+  // A slip in a year can't become a wait of centuries, nor a placeholder an age.
+  claim if succeeds {
+    every animal in result { has_no_early_date(animal) }
+  }
+
   var problems = List<Problem>()
   var animals = read_rows(text, edit problems) catch csv.ParseError(e) {
     problems.push(Problem { line: e.line, message: "{e.kind.message()}" })
@@ -75,6 +80,11 @@ pub fn parse(text: Str) -> List<Animal> {
 
 spec fn is_in_date_order(events: [Event]) -> Bool {
   every at in 1..events.size { events[at - 1].date <= events[at].date }
+}
+
+spec fn has_no_early_date(animal: Animal) -> Bool {
+  if animal.born is some(born) and born.year < 1910 { return false }
+  every event in animal.events { event.date.year >= 1980 }
 }
 
 fn read_rows(text: Str, edit problems: List<Problem>) -> List<Animal> {

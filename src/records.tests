@@ -62,6 +62,34 @@ test "every bad row is reported" {
     ]
 }
 
+// Days after the earliest date allowed. They reach back to the first century, and no birth is late
+// enough to follow an event that's allowed.
+type Offset = Int where -690_000 <= it <= 25_000
+
+fn date_from(year: Int, offset: Offset) -> Text {
+  "{Date { year, month: 1, day: 1 }.plus_days(offset) else panic("it's on the calendar")}"
+}
+
+test "just the rows with too early a date are refused, each by its line" (
+  rows: List<(Kind, Offset, Offset?)>,
+) {
+  var text: Text = header, expected = List<Text>()
+  for at, (kind, event, birth) in rows {
+    date = date_from(1980, event)
+    born = birth.map(offset => date_from(1910, offset)) else ""
+
+    // Rows with the same birth date, or with none, are one animal's.
+    text.add("A{born},{date},{kind.word},cat,{born},,\n")
+    if event < 0 {
+      expected.push("{at + 2}: \"{date}\" under \"date\" is before 1980-01-01")
+    } else if birth is some(offset) and offset < 0 {
+      expected.push("{at + 2}: \"{born}\" under \"born\" is before 1910-01-01")
+    }
+  }
+
+  expect problems_in(text).map(problem => "{problem.cut(',').0}") == expected
+}
+
 test "an animal needs a species, and can't arrive before it's born" {
   expect problems_in(header + "A,2025-01-01,intake,,,,\nB,2025-01-01,intake,cat,2025-01-02,,")
     == ["2: no row gives A's species", "3: this is before B was born on 2025-01-02"]
