@@ -19,8 +19,6 @@
   outcome between them, counts as waiting in February, with only the warning about rows left out.
 - **Should a file that's newest first be read backward within a day?** It isn't. So an intake and a
   move on one day are refused in such a file, and two moves on one day leave the earlier home.
-- **Should an unlikely date be refused?** None is. An intake in 0025 is a wait of 2,000 years that
-  stretches the axis, and a placeholder birth date such as 1900-01-01 is "8 years and up".
 
 ## Rules that must always hold
 1. Changing foster homes never restarts a stay.
@@ -34,6 +32,7 @@
 8. While any animal in a group is waiting, no figure, line or band for that group reaches past its
    span, the days from the start of its earliest stay to the as-of date.
 9. Where an estimate ends only decides which figures are shown. It never changes one.
+10. Records with an event before 1980 or a birth before 1910 are always refused, by line.
 
 ## Other rules
 - Waits are counted up to the latest record that isn't in the future, unless the user gives a date.

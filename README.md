@@ -41,6 +41,10 @@ An event is `intake`, `move`, `adoption`, `return`, `transfer` or `death`. A `re
 in care ends its stay, and one after an adoption starts a new stay. The last three columns are
 optional, extra ones are ignored, and an animal's details only need to be on one of its rows.
 
+An event before 1980-01-01, or a birth date before 1910-01-01, is refused in any row, even one after
+the as-of date. If a birth date is unknown, leave the cell empty. These limits can't catch a wrong
+date that's later, such as 2015 for 2025, or a placeholder birth date of 1970-01-01.
+
 ## Reading the figures
 - The **median wait** is the first day by which half are adopted. It's "not reached" if the curve
   stays below one half.
@@ -64,6 +68,8 @@ The proofs begin with each animal's events, once they've been read from the file
 figures, before they're written out. They cover the runs that finish.
 
 Proved:
+- **Early dates.** No event before 1980, and no birth date before 1910, is ever used. That such a
+  row is refused by its line, and that later dates are accepted, is only tested.
 - **Stays.** An animal's events are taken in date order. Up to the as-of date, each arrival starts
   exactly one stay. The next adoption, return, transfer or death ends it, on that day and with that
   outcome. With none of those, it's still waiting, and runs to the as-of date.

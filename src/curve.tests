@@ -97,7 +97,7 @@ test "the wait ahead is estimated from the longer stays alone" (
 }
 
 // With a scan of the days for each resident, this takes minutes.
-test "one intake in the year 25 doesn't stall the other residents' medians" {
+test "one very long stay doesn't stall the other residents' medians" {
   curve = Curve(stays_of([(100, none), (700_000, :adopted), (730_000, none)]))
   for _ in 0..50_000 { expect curve.median_ahead(100) == 699_900 }
 }

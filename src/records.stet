@@ -32,6 +32,12 @@ pub data BadRecords { problems: List<Problem> }
 const required_columns: [Str] = ["animal", "date", "event", "species"]
 const optional_columns: [Str] = ["born", "name", "home"]
 
+// A date before `earliest` is taken for a slip in the year, or a spreadsheet's placeholder.
+table DateColumn | earliest: Date                        | advice: Str {
+  date           | Date { year: 1980, month: 1, day: 1 } | ""
+  born           | Date { year: 1910, month: 1, day: 1 } | " (leave the cell empty if the birth date is unknown)"
+}
+
 // `names` is the header, in lower case.
 data Row { line: Int, names: [Text], cells: [Text] }
 
@@ -89,7 +95,9 @@ spec fn has_no_early_date(animal: Animal) -> Bool {
 
 fn read_rows(text: Str, edit problems: List<Problem>) -> List<Animal> {
   claim if succeeds {
-    every animal in result { is_in_date_order(animal.events) }
+    every animal in result {
+      is_in_date_order(animal.events) and has_no_early_date(animal)
+    }
   }
 
   // A `named_reader` would refuse extra columns that share a name, and blank rows of other widths.
@@ -101,12 +109,19 @@ fn read_rows(text: Str, edit problems: List<Problem>) -> List<Animal> {
 
   var animals = Map<Text, Animal>(), spellings = Spellings {}
   while next_filled_row(edit reader) {
+    invariant every _, animal in animals { has_no_early_date(animal) }
+
     row = Row { line: reader.line, names, cells: reader.row }
     add_row(edit animals, edit spellings, row) catch Problem(problem) { problems.push(problem) }
   }
 
   // The sort is stable, since only the file says which of one day's events came first.
-  for _, edit animal in animals { animal.events.sort_by(event => event.date) }
+  for _, edit animal in animals {
+    invariant every _, other in animals { has_no_early_date(other) }
+
+    animal.events.sort_by(event => event.date)
+  }
+
   animals.values()
 }
 
@@ -139,7 +154,7 @@ fn add_row(edit animals: Map<Text, Animal>, edit spellings: Spellings, row: Row)
 
   event = Event {
     line: row.line,
-    date: date_cell(row, "date"),
+    date: date_cell(row, :date),
     kind: kind_cell(row),
     home: cell(row, "home"),
   }
@@ -162,7 +177,7 @@ fn add_details(edit animal: Animal, edit spellings: Spellings, row: Row) {
   }
 
   if not cell(row, "born").is_empty() {
-    born = date_cell(row, "born")
+    born = date_cell(row, :born)
     if animal.born is some(known) and known != born {
       message = "{animal.id} was born on {born} here, but on {known} in a row above"
       fail Problem { line: row.line, message }
@@ -193,12 +208,15 @@ fn cell(row: Row, column: Str) -> Str {
   unicode.trim(row.cells[at])
 }
 
-fn date_cell(row: Row, column: Str) -> Date {
-  written = cell(row, column)
-  Date.parse(written) else fail Problem {
-    line: row.line,
-    message: "\"{written}\" under \"{column}\" isn't a date such as 2025-03-31",
+fn date_cell(row: Row, column: DateColumn) -> Date {
+  written = cell(row, column.name)
+  fault: Text = match Date.parse(written) {
+    some(date) if date >= column.earliest => return date
+    some(_) => "is before {column.earliest}, the earliest allowed{column.advice}"
+    none => "isn't a date such as 2025-03-31"
   }
+
+  fail Problem { line: row.line, message: "\"{written}\" under \"{column.name}\" {fault}" }
 }
 
 fn kind_cell(row: Row) -> Kind {
