@@ -1,24 +1,7 @@
 # Notes
 
 ## Open questions about the spec
-- **What is a "return"?** It could be an animal that goes back to its owner or the shelter, or one
-  that an adopter brings back. Both are accepted, since the records show which is meant. A return
-  of an animal in care ends its stay, and a return after an adoption starts a new stay.
-- **Does an adoption count if the animal is brought back?** It does. The second stay is counted
-  from day 0, so the counts are of stays, and one animal can have several.
-- **What about deaths?** The spec lists no such record, but a dead animal mustn't be left waiting
-  or be called a transfer. So `death` is accepted as one more reason for leaving.
-- **Which ages, and how long is long-term?** The groups are under 1 year, 1 to 7 years, and 8 years
-  and up, on the day that the stay began. A long-term resident has waited 90 days, unless the user
-  chooses another number.
-- **Which curve has to reach one half for a resident's median?** That of the animals in its group
-  who waited longer than it has. So a resident can have a median ahead when its whole group has no
-  median, as when many were transferred early, and the other way around.
-- **Should events after the as-of date be checked for contradictions?** They aren't, so that a plan
-  or a mistyped year doesn't stop the run. But an animal with intakes in January and March, and no
-  outcome between them, counts as waiting in February, with only the warning about rows left out.
-- **Should a file that's newest first be read backward within a day?** It isn't. So an intake and a
-  move on one day are refused in such a file, and two moves on one day leave the earlier home.
+None.
 
 ## Rules that must always hold
 1. Changing foster homes never restarts a stay.
@@ -35,10 +18,19 @@
 10. Records with an event before 1980 or a birth before 1910 are always refused, by line.
 
 ## Other rules
+- Both kinds of return are accepted. A return of an animal in care, to its owner or the shelter,
+  ends its stay. A return after an adoption starts a new stay.
+- An adoption counts though the animal comes back. The second stay is counted from day 0, so the
+  counts are of stays, and one animal can have several.
+- `death` is accepted as one more reason for leaving.
+- The age groups are under 1 year, 1 to 7 years, and 8 years and up, on the day that the stay began.
+- A long-term resident has waited 90 days, unless the user chooses another number.
+- A resident's median ahead needs only the curve of its group's longer stays to reach one half. So
+  it can have one when its whole group has no median, and the other way around.
 - Waits are counted up to the latest record that isn't in the future, unless the user gives a date.
   Events after that date are left out, with a warning, though their rows may still give a species,
   a birth date or a name. The date can't be later than today.
-- One animal's rows for one day happen in the file's order.
+- One animal's rows for one day happen in the file's order, even in a newest-first file.
 - An intake after an adoption, a return or a transfer starts a new stay. Nothing follows a death.
 - Only the first of an animal's events that can't follow the earlier ones is reported. Events after
   the as-of date aren't checked for that.

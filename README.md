@@ -41,6 +41,9 @@ An event is `intake`, `move`, `adoption`, `return`, `transfer` or `death`. A `re
 in care ends its stay, and one after an adoption starts a new stay. The last three columns are
 optional, extra ones are ignored, and an animal's details only need to be on one of its rows.
 
+Rows can be in any order of dates, but an animal's rows for one day happen in the file's order, even
+in a newest-first file. So put those rows oldest first, such as an intake above that day's move.
+
 An event before 1980-01-01, or a birth date before 1910-01-01, is refused in any row, even one after
 the as-of date. If a birth date is unknown, leave the cell empty. These limits can't catch a wrong
 date that's later, such as 2015 for 2025, or a placeholder birth date of 1970-01-01.
