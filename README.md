@@ -90,7 +90,7 @@ Proved:
   such day. The same goes for the wait ahead.
 - **Where an estimate stops.** It ends just where the table above says, and no share, median or
   stepped line goes beyond that. So while any of a group is waiting, none goes past its span. That
-  the lines and bands are drawn all the way to the end is only tested.
+  a line is drawn all the way to the end, and that the bands stop with it, is only tested.
 - **Residents.** Each animal that's still waiting, and has reached the long-term limit, is listed
   once, and no other is. Its figures come from its own group's curve.
 
