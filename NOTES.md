@@ -16,6 +16,11 @@ None.
    span, the days from the start of its earliest stay to the as-of date.
 9. Where an estimate ends only decides which figures are shown. It never changes one.
 10. Records with an event before 1980 or a birth before 1910 are always refused, by line.
+11. Every stay is counted exactly once: left out, before or since. `--from` and `--split` never
+    change its length or outcome.
+12. `--from` and `--split` never change who's listed as a resident, or a resident's figures.
+13. Without `--from` and `--split`, nothing of theirs is in a summary, a chart or a CSV, not even
+    an unused style.
 
 ## Other rules
 - Both kinds of return are accepted. A return of an animal in care, to its owner or the shelter,
@@ -50,3 +55,12 @@ None.
 - The chart and the daily CSV are never saved over each other, the named records file, or any file
   that holds exactly the records that were read, as from standard input. That's refused before
   anything is saved, unless the clash only shows once the chart exists, as with a link to it.
+- With `--split`, a group is a species, age and period. Empty groups aren't shown, and within an
+  age, `before` comes first. A `before` group's span still runs to the as-of date.
+- `--from` and `--split` each add a line near the top of the summary and the chart, even if no stay
+  is left out. The totals, the chart's axis and the daily CSV cover only the kept stays.
+- The records are checked in full before `--from` is refused for keeping no stay, and that comes
+  before `--split` is refused for an empty period. A date that can't be read is refused before the
+  records are opened, like any other option that can't be read.
+- The chart has each species' changes below its animals remaining, or says that it has none. An
+  age's two plots of outcomes are side by side, with a gap for a period that has no stays.
