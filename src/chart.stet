@@ -3,10 +3,11 @@ import markup
 import time { Date }
 import unicode
 import ./adoption_panel
+import ./findings { Findings }
 import ./outcome_panel
 import ./plot { LastDay, Plot }
 import ./resident_panel
-import ./residents
+import ./residents { Resident }
 import ./shelter { Group }
 import ./svg
 import ./wording
@@ -16,14 +17,15 @@ const width = 1200.0
 const margin = 40.0
 
 // With no `last_day`, the axis covers the longest stay.
-pub fn draw(groups: [Group], as_of: Date, long_term: Size, last_day: LastDay?) -> Text {
+pub fn draw(shown: Findings, last_day: LastDay?) -> Text {
+  groups = shown.groups
   axis_end = last_day else whole_axis(groups)
-  var body = heading(groups, as_of), y = 130.0
+  var body = heading(groups, shown.question.as_of), y = 130.0
   for species in groups.chunks_by(group => group.species[..]) {
     body.add(species_section(edit y, species, axis_end))
   }
 
-  body.add(residents_section(edit y, groups, long_term))
+  body.add(residents_section(edit y, shown.residents, shown.question.long_term))
   svg.document(width, y, title, body)
 }
 
@@ -63,8 +65,7 @@ fn species_section(edit y: F64, groups: [Group], last_day: LastDay) -> Html {
   out
 }
 
-fn residents_section(edit y: F64, groups: [Group], long_term: Size) -> Html {
-  found = residents.find(groups, long_term)
+fn residents_section(edit y: F64, found: [Resident], long_term: Size) -> Html {
   var out = section_heading(y, wording.residents_heading(found.size, long_term))
   y += 58.0
   if found.is_empty() { return out }

@@ -1,3 +1,4 @@
+import ./findings { Question }
 import ./records
 import ./samples { Days, Sample, Visit }
 import ./shelter
@@ -7,7 +8,7 @@ const as_of = Date { year: 2025, month: 1, day: 31 }
 
 fn chart_of(rows: Str, last_day: LastDay? = none) -> Text {
   animals = records.parse("animal,date,event,species\n{rows}")
-  draw(shelter.groups(shelter.guests(animals, as_of)), as_of, 5, last_day)
+  draw(Findings(shelter.guests(animals, as_of), Question { as_of, long_term: 5 }), last_day)
 }
 
 // Returns what's between `open` and `close` in each element whose classes begin with `class`.
@@ -138,7 +139,7 @@ test "the counts match the records for each species and age, on any axis" (
   sample: Sample,
   axis_end: AxisEnd?,
 ) {
-  picture = draw(sample.groups(), sample.date(), 90, axis_end.map(day => LastDay(day)))
+  picture = draw(sample.findings(), axis_end.map(day => LastDay(day)))
   days = Set.of(found(picture, "day").filter_map(label => label.to_int())).keys()
   var expected = List<Text>()
   for group in sample.expected() {
@@ -162,7 +163,7 @@ test "each group has its own median, even if the axis is too short for its dot" 
   sample: Sample,
   axis_end: AxisEnd,
 ) {
-  picture = draw(sample.groups(), sample.date(), 90, LastDay(axis_end))
+  picture = draw(sample.findings(), LastDay(axis_end))
   var waits = List<Text>(), dots = List<Text>()
   for group in sample.expected() {
     match group.curve.median() {
@@ -227,7 +228,7 @@ test "a new shelter's curve and bands stop where its records do" (
 }
 
 fn expect_lines(sample: Sample, axis_end: AxisEnd) {
-  picture = draw(sample.groups(), sample.date(), 90, LastDay(axis_end))
+  picture = draw(sample.findings(), LastDay(axis_end))
   groups = sample.expected()
   curves = lines_in(picture, "curve", 540.0, -260.0)
   expect found(picture, "curve", "class='curve ", "'") == groups.map(group => "{group.age.name}")

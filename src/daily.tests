@@ -15,5 +15,5 @@ test "there's a row for each group and day, whose counts match the records" (sam
     }
   }
 
-  expect sheet(sample.groups()).lines()[1..].join("\n") == expected.join("\n")
+  expect sheet(sample.findings().groups).lines()[1..].join("\n") == expected.join("\n")
 }

@@ -6,6 +6,7 @@ import time { Date }
 import zone
 import ./chart
 import ./daily
+import ./findings { Findings, Question }
 import ./plot
 import ./records { Animal }
 import ./report
@@ -98,14 +99,12 @@ fn run(options: Options) {
   guests = shelter.guests(animals, as_of)
   if guests.is_empty() { fail NoStays {} }
 
-  groups = shelter.groups(guests)
-  if options.chart is some(file) {
-    save(file, chart.draw(groups, as_of, options.long_term, options.days), options, input)
-  }
+  found = Findings(guests, Question { as_of, long_term: options.long_term })
+  if options.chart is some(file) { save(file, chart.draw(found, options.days), options, input) }
 
-  if options.daily is some(file) { save(file, daily.sheet(groups), options, input) }
+  if options.daily is some(file) { save(file, daily.sheet(found.groups), options, input) }
 
-  summary = report.text(groups, as_of, options.long_term)
+  summary = report.text(found)
   if is_printed(options.chart) or is_printed(options.daily) {
     io.print_error(summary.trim_suffix("\n"))
   } else {

@@ -1,6 +1,6 @@
 // The summary that the command prints.
-import time { Date }
 import unicode { Align }
+import ./findings { Findings }
 import ./residents { Resident }
 import ./shelter { Group }
 import ./stays { Outcome }
@@ -8,10 +8,11 @@ import ./wording
 
 const milestones = [30, 90, 180, 365]
 
-pub fn text(groups: [Group], as_of: Date, long_term: Size) -> Text {
+pub fn text(found: Findings) -> Text {
+  groups = found.groups
   total = groups.sum(group => group.guests.size)
-  heading = "{wording.stays(total)} as of {as_of}\n"
-  waiting = residents_table(residents.find(groups, long_term), long_term)
+  heading = "{wording.stays(total)} as of {found.question.as_of}\n"
+  waiting = residents_table(found.residents, found.question.long_term)
   [heading, counts_table(groups), chances_table(groups), waiting].join("\n")
 }
 

@@ -18,7 +18,7 @@ test "each row of the summary has its own group's figures" (sample: Sample) {
     chances.push("{name}|{shares.join("|")}|{wording.median(group.curve.median())}")
   }
 
-  summary = text(sample.groups(), sample.date(), 90)
+  summary = text(sample.findings())
   expect rows_of(summary, "still waiting") == counts
   expect rows_of(summary, "Median wait") == chances
 }
@@ -29,7 +29,7 @@ test "a chance is a dash just when the records don't reach its day" (
 ) {
   sample = samples.new_shelter(visits, days_open)
   [cats] = sample.expected() else return
-  summary = text(sample.groups(), sample.date(), 0)
+  summary = text(sample.findings(long_term: 0))
   chances = rows_of(summary, "Median wait")[0]
   expect chances.split('|').map(cell => cell != "-")[2..6]
     == [30, 90, 180, 365].map(day => sample.reaches(cats, day))

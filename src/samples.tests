@@ -1,6 +1,7 @@
 // Builds stays and records for other modules' tests.
 import time { Date }
 import ./curve { Curve }
+import ./findings { Findings, Question }
 import ./records
 import ./shelter { Age, Group, Guest }
 import ./stays { Outcome, Stay }
@@ -106,7 +107,7 @@ fn Story.rows(self, id: Int) -> List<(Int, Text)> {
 }
 
 // Returns what the program makes of the sample's rows.
-pub fn Sample.groups(self) -> List<Group> {
+pub fn Sample.findings(self, long_term: Size = 90) -> Findings {
   var rows = List<(Int, Text)>()
   for id, story in @stories { rows.append(story.rows(id)) }
   match @order {
@@ -116,7 +117,7 @@ pub fn Sample.groups(self) -> List<Group> {
   }
 
   file = "animal,date,event,species,born,home\n" + rows.map(row => row.1).join("")
-  shelter.groups(shelter.guests(records.parse(file), @date()))
+  Findings(shelter.guests(records.parse(file), @date()), Question { as_of: @date(), long_term })
 }
 
 fn Story.guests(self, id: Int, as_of: Int) -> List<Guest> {

@@ -25,7 +25,7 @@ fn members(all: [Group]) -> List<(Text, Age, List<Guest>)> {
 }
 
 test "rows in any order give back the stays that they were written from" (sample: Sample) {
-  expect members(sample.groups()) == members(sample.expected())
+  expect members(sample.findings().groups) == members(sample.expected())
 }
 
 test "lines are reported in the file's order, and not by animal" {
