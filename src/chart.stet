@@ -1,6 +1,5 @@
 // Lays out the SVG chart, with a section for each species and one for the long-term residents.
 import markup
-import time { Date }
 import unicode
 import ./adoption_panel
 import ./findings { Findings }
@@ -20,7 +19,8 @@ const margin = 40.0
 pub fn draw(shown: Findings, last_day: LastDay?) -> Text {
   groups = shown.groups
   axis_end = last_day else whole_axis(groups)
-  var body = heading(groups, shown.question.as_of), y = 130.0
+  var y = 58.0
+  var body = heading(edit y, shown)
   for species in groups.chunks_by(group => group.species[..]) {
     body.add(species_section(edit y, species, axis_end))
   }
@@ -34,14 +34,22 @@ fn whole_axis(groups: [Group]) -> LastDay {
   max(longest, 7).round_up(plot.tick_spacing(longest, adoption_panel.most_ticks))
 }
 
-fn heading(groups: [Group], as_of: Date) -> Html {
+// Like each section, this draws from `y` down, and moves it to where the next one begins.
+fn heading(edit y: F64, shown: Findings) -> Html {
   key = "A tick marks an animal that is still waiting, and a dot marks the median wait. "
     + "Animals remaining are those whose stay has lasted at least that many days. Ages are on arrival."
-  Html.join([
-    svg.text(margin, 58.0, "title", title),
-    svg.text(margin, 86.0, "strong", "{totals(groups)}, as of {as_of}"),
-    svg.text(margin, 108.0, "quiet", key),
-  ])
+  var out = svg.text(margin, y, "title", title)
+  y += 28.0
+  out.add(heading_line(edit y, "strong", "{totals(shown.groups)}, as of {shown.question.as_of}"))
+  for note in shown.notes() { out.add(heading_line(edit y, "note", note)) }
+  out.add(heading_line(edit y, "quiet", key))
+  out
+}
+
+fn heading_line(edit y: F64, class: Str, words: Str) -> Html {
+  line = svg.text(margin, y, class, words)
+  y += 22.0
+  line
 }
 
 fn totals(groups: [Group]) -> Text {
@@ -54,7 +62,6 @@ fn section_heading(y: F64, words: Str) -> Html {
   "{rule}{svg.text(margin, y + 34.0, "heading", words)}"
 }
 
-// Draws from `y` down, and moves it to the section's end.
 fn species_section(edit y: F64, groups: [Group], last_day: LastDay) -> Html {
   var out = section_heading(y, "{capitalized(groups[0].species)}: {totals(groups)}")
   area = Plot { left: 190.0, top: y + 78.0, width: 540.0, height: 260.0, last_day }

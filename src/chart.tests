@@ -1,3 +1,4 @@
+import time { Date }
 import ./findings { Question }
 import ./records
 import ./samples { Days, Sample, Visit }
@@ -262,4 +263,30 @@ fn expect_lines(sample: Sample, axis_end: AxisEnd) {
 test "text from the records can't break the picture" {
   expect found(chart_of("A,2025-01-01,intake,<b>&\u{1}"), "heading")[0]
     == "&lt;b&gt;&amp;\u{fffd}: 1 stay, 1 still waiting"
+}
+
+test "the totals and the axis come from the kept stays, and the residents from all" {
+  animals = records.parse("animal,date,event,species\n{three_cats}R,2024-01-01,intake,rabbit")
+  question = Question { as_of, long_term: 5, from: Date { ..as_of, day: 2 } }
+  picture = draw(Findings(shelter.guests(animals, as_of), question), none)
+  expect found(picture, "strong")[0] == "1 stay, 1 still waiting, as of 2025-01-31"
+  expect found(picture, "note")
+    == ["Left out: 3 stays that began before 2025-01-02, 1 still waiting"]
+  expect found(picture, "heading")
+    == ["Cat: 1 stay, 1 still waiting", "2 animals have been waiting for 5 days or more"]
+  expect found(picture, "day").join(" ") == "0 1 2 3 4 5 6 7"
+  expect found(picture, "animal") == ["R", "C"]
+}
+
+fn resident_labels(sample: Sample, long_term: Days) -> List<Text> {
+  labels = labels_in(draw(sample.findings(long_term), none))
+  top = labels.find_last_where(label => label.class == "heading") else panic("they have a heading")
+  labels[top..].map(label => label.words)
+}
+
+test "the residents' table is the same whichever stays are shown" (
+  sample: Sample,
+  long_term: Days,
+) {
+  expect resident_labels(sample, long_term) == resident_labels(sample.whole(), long_term)
 }

@@ -2,14 +2,45 @@
 import time { Date }
 import ./residents { Resident }
 import ./shelter { Group, Guest }
+import ./wording
 
-// What the user asked about.
-pub data Question { as_of: Date, long_term: Size }
+// What the user asked about. The stays that began before `from` are left out.
+pub data Question { as_of: Date, long_term: Size, from: Date? = none }
 
-pub data Findings { question: Question, groups: List<Group>, residents: List<Resident> }
+fn Question.keeps(self, guest: Guest) -> Bool { guest.stay.start >= (@from else return true) }
+
+// `groups` has the kept stays, and `residents` comes from all of them.
+pub data Findings {
+  question: Question,
+  groups: List<Group>,
+  left_out: Size,
+  left_out_waiting: Size,
+  residents: List<Resident>,
+}
 
 pub fn Findings.new(all: [Guest], question: Question) -> Findings {
-  groups = shelter.groups(all)
+  var groups = shelter.groups(all)
   listed = residents.find(groups, question.long_term)
-  Findings { question, groups, residents: listed }
+  if question.from is not none {
+    groups = shelter.groups(all.filter(guest => question.keeps(guest)))
+  }
+
+  Findings {
+    question,
+    groups,
+    left_out: all.count(guest => not question.keeps(guest)),
+    left_out_waiting: all.count(guest => not question.keeps(guest) and guest.stay.outcome is none),
+    residents: listed,
+  }
+}
+
+// Returns a line for each option that chose the stays.
+pub fn Findings.notes(self) -> List<Text> {
+  var lines = List<Text>()
+  if @question.from is some(date) {
+    waiting = "{@left_out_waiting.with_commas()} still waiting"
+    lines.push("Left out: {wording.stays(@left_out)} that began before {date}, {waiting}")
+  }
+
+  lines
 }

@@ -20,6 +20,7 @@ data Options {
   daily: cli.File?,      // save each day's counts and shares here, as CSV
   as_of: Date?,          // count up to this date, and not the latest one in the records
   long_term: Size = 90,  // list the animals that have waited this long
+  from: Date?,           // leave out the stays that began before this date
 }
 
 Options is cli.Cli {
@@ -28,7 +29,8 @@ Options is cli.Cli {
   days as "--days DAYS",
   daily as "--daily FILE",
   as_of as "--as-of DATE",
-  long_term as "--long-term DAYS"
+  long_term as "--long-term DAYS",
+  from as "--from DATE"
 }
 
 const exit_bad_records: u8 = 1
@@ -99,7 +101,9 @@ fn run(options: Options) {
   guests = shelter.guests(animals, as_of)
   if guests.is_empty() { fail NoStays {} }
 
-  found = Findings(guests, Question { as_of, long_term: options.long_term })
+  found = Findings(guests, Question { as_of, long_term: options.long_term, from: options.from })
+  if found.groups.is_empty() { fail cli.invalid("how-long", "--from leaves out every stay") }
+
   if options.chart is some(file) { save(file, chart.draw(found, options.days), options, input) }
 
   if options.daily is some(file) { save(file, daily.sheet(found.groups), options, input) }

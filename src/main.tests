@@ -51,10 +51,10 @@ test "bad records exit with 1, and a file that can't be read with 2" with scenar
   })
 }
 
-fn expect_refusal(rows: Str, message: Str, args: Str = "") {
+fn expect_refusal(rows: Str, message: Str, args: Str = "", exit_code: u8 = 1) {
   with_records(rows, () => {
     expect run_command("in.csv --chart out.svg --daily out.csv {args}")
-      == CommandResult { exit_code: 1, stderr: "how-long: {message}\n" }
+      == CommandResult { exit_code, stderr: "how-long: {message}\n" }
     expect read_file("out.svg") is none and read_file("out.csv") is none
   })
 }
@@ -424,4 +424,87 @@ test "both outputs are saved if each has its own file, and otherwise nothing is"
       expect read_file("old") == "last month's figures" and read_file("new") is none
     }
   })
+}
+
+test "--from leaves out earlier stays, but never a resident" with scenarios {
+  rows = """
+    R1,2024-06-01,intake,rabbit,,,Ng
+    R1,2025-02-01,move,,,,Ortiz
+    C1,2024-03-01,intake,cat,,,Lee
+    C1,2024-09-17,adoption,,,,
+    C2,2024-12-31,intake,cat,,,Lee
+    C2,2025-01-20,adoption,,,,
+    C3,2025-01-01,intake,cat,,,Kim
+    C3,2025-02-10,adoption,,,,
+    C4,2025-02-01,intake,cat,,,Lee
+    """
+  with_records(rows, () => {
+    expect run_command("in.csv --as-of 2025-06-01 --from 2025-01-01") == CommandResult {
+      stdout: """
+        2 stays as of 2025-06-01
+        Left out: 3 stays that began before 2025-01-01, 1 still waiting
+
+        Species  Age          Stays  adopted  returned  transferred  died  still waiting
+        cat      age unknown      2        1         0            0     0              1
+
+        Chance of adoption
+        Species  Age          by day 30  by day 90  by day 180  by day 365  Median wait
+        cat      age unknown         0%        50%           -           -      40 days
+
+        2 animals have been waiting for 90 days or more
+        Chances of adoption come from the longer stays of the same species and age.
+        Animal  Species  Age          Home     Waited  Next 30 days  Next 90 days  Median ahead     Based on
+        R1      rabbit   age unknown  Ortiz  365 days             -             -   not reached     no stays
+        C4      cat      age unknown  Lee    120 days            0%          100%       80 days  only 1 stay
+
+        """,
+    }
+  })
+}
+
+const six_cats = """
+  C1,2025-03-01,intake,cat,2021-01-01,,Lee
+  C1,2025-03-21,adoption,,,,
+  C2,2025-06-01,intake,cat,2021-01-01,,Kim
+  C2,2025-09-09,transfer,,,,
+  C3,2025-12-31,intake,cat,2021-01-01,,Lee
+  C3,2026-01-15,move,,,,Ortiz
+  C3,2026-03-01,adoption,,,,
+  C4,2026-01-01,intake,cat,2021-01-01,,Kim
+  C4,2026-01-11,adoption,,,,
+  C5,2026-02-01,intake,cat,2021-01-01,,Kim
+  C5,2026-02-26,adoption,,,,
+  C6,2026-03-01,intake,cat,2021-01-01,,Lee
+  C6,2026-04-10,adoption,,,,
+  """
+
+test "--from has to keep a stay" with scenarios {
+  message = "--from leaves out every stay (see --help)"
+  expect_refusal(six_cats, message, "--from 2026-03-02", exit_code: 2)
+}
+
+test "--from may keep just the stay that began on its date" with scenarios {
+  with_records(six_cats, () => {
+    expect summary("--from 2026-03-01 --daily out.csv")[0] == "1 stay as of 2026-04-10"
+    expect read_file("out.csv") is some(sheet)
+      and sheet.lines()[1].starts_with("cat,1 to 7 years,0,1,")
+  })
+}
+
+test "a date that can't be read is a bad option" with scenarios {
+  option = "--from"
+  message = "{option} must be a date, such as 2026-01-02 (see --help)"
+  expect_refusal(six_cats, message, "{option} {each("2026-02-30", "2026", "soon")}", exit_code: 2)
+}
+
+test "a stay's records are checked even if it's left out" with scenarios {
+  rows = """
+    C1,2024-03-01,intake,cat,,,Lee
+    C1,2024-04-01,intake,cat,,,Kim
+    C1,2024-05-01,adoption,,,,
+    C2,2025-03-01,intake,cat,,,Lee
+    """
+  message = "line 3: C1: this intake on 2024-04-01 can't be right, as the animal has been in care"
+    + ` since 2024-03-01 (a change of home is a "move")`
+  expect_refusal(rows, message, each("--from 2025-01-01", "--from 2026-01-01"))
 }

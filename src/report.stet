@@ -11,7 +11,8 @@ const milestones = [30, 90, 180, 365]
 pub fn text(found: Findings) -> Text {
   groups = found.groups
   total = groups.sum(group => group.guests.size)
-  heading = "{wording.stays(total)} as of {found.question.as_of}\n"
+  var heading = "{wording.stays(total)} as of {found.question.as_of}\n"
+  for note in found.notes() { heading.add("{note}\n") }
   waiting = residents_table(found.residents, found.question.long_term)
   [heading, counts_table(groups), chances_table(groups), waiting].join("\n")
 }

@@ -19,7 +19,7 @@ test "each row of the summary has its own group's figures" (sample: Sample) {
   }
 
   summary = text(sample.findings())
-  expect rows_of(summary, "still waiting") == counts
+  expect rows_of(summary, "died  still waiting") == counts
   expect rows_of(summary, "Median wait") == chances
 }
 
@@ -40,4 +40,26 @@ test "a chance is a dash just when the records don't reach its day" (
     expect resident.split('|').map(cell => cell != "-")[5..7]
       == [30, 90].map(more => sample.reaches(cats, waited + more))
   }
+}
+
+test "the first lines count each stay once, as kept or left out" (sample: Sample) {
+  all = sample.guests()
+  early = all.filter(guest => sample.from is some(day) and guest.stay.start < samples.date_of(day))
+  var expected: List<Text> = ["{wording.stays(all.size - early.size)} as of {sample.date()}"]
+  if sample.from is some(day) {
+    began = "{wording.stays(early.size)} that began before {samples.date_of(day)}"
+    expected.push("Left out: {began}, {early.count(it => it.stay.outcome is none)} still waiting")
+  }
+
+  expect text(sample.findings()).cut_text("\n\n").0 == expected.join("\n")
+}
+
+fn residents_part(sample: Sample, long_term: Days) -> Text {
+  summary = text(sample.findings(long_term))
+  summary.split_text("\n\n").first_where(part => part.contains("been waiting"))
+    else panic("the summary has that part")
+}
+
+test "the residents are the same whichever stays are shown" (sample: Sample, long_term: Days) {
+  expect residents_part(sample, long_term) == residents_part(sample.whole(), long_term)
 }

@@ -37,7 +37,7 @@ pub type Visits = List<Visit> where it.size <= 4
 pub type Moves = List<Days> where it.size <= 2
 
 pub type RowOrder = by_animal | oldest_first | newest_first
-pub data Sample { stories: List<Story>, as_of: AsOf, order: RowOrder }
+pub data Sample { stories: List<Story>, as_of: AsOf, order: RowOrder, from: Days? = none }
 
 // One group of cats, with a visit each. In a drawn Sample, a group's longest stay has seldom ended
 // while a shorter one is still waiting, but here it often has.
@@ -48,9 +48,12 @@ pub fn new_shelter(visits: [Visit], days_open: Days) -> Sample {
 
 const day_zero = Date { year: 2025, month: 1, day: 1 }
 
-fn date_of(day: Int) -> Date { day_zero.plus_days(day) else panic("a story is short") }
+pub fn date_of(day: Int) -> Date { day_zero.plus_days(day) else panic("a story is short") }
 
 pub fn Sample.date(self) -> Date { date_of(@as_of) }
+
+// The same records, with no option that chooses among the stays.
+pub fn Sample.whole(self) -> Sample { Sample { stories: @stories, as_of: @as_of, order: @order } }
 
 table event_word(outcome: Outcome) -> Str {
   :adopted     => "adoption"
@@ -117,7 +120,8 @@ pub fn Sample.findings(self, long_term: Size = 90) -> Findings {
   }
 
   file = "animal,date,event,species,born,home\n" + rows.map(row => row.1).join("")
-  Findings(shelter.guests(records.parse(file), @date()), Question { as_of: @date(), long_term })
+  question = Question { as_of: @date(), long_term, from: @from.map(day => date_of(day)) }
+  Findings(shelter.guests(records.parse(file), @date()), question)
 }
 
 fn Story.guests(self, id: Int, as_of: Int) -> List<Guest> {
@@ -130,10 +134,17 @@ fn Story.guests(self, id: Int, as_of: Int) -> List<Guest> {
   })
 }
 
-// Returns what the program should make of them.
-pub fn Sample.expected(self) -> List<Group> {
-  var all = List<Guest>(), found = List<Group>()
+// Returns every stay, including those that should be left out.
+pub fn Sample.guests(self) -> List<Guest> {
+  var all = List<Guest>()
   for id, story in @stories { all.append(story.guests(id, @as_of)) }
+  all
+}
+
+// Returns the groups that the program should show.
+pub fn Sample.expected(self) -> List<Group> {
+  var all = @guests(), found = List<Group>()
+  if @from is some(day) { all.retain(guest => guest.stay.start >= date_of(day)) }
   for species in Species.all {
     for age in Age.all {
       guests = all.filter(guest => guest.species == species.name and guest.age == age)
