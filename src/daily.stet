@@ -1,18 +1,21 @@
 // The figures behind the chart, as CSV with a row for each group and day.
 import csv
 import ./curve { Share, everyone }
+import ./findings { Findings }
 import ./shelter { Group }
 import ./stays { Outcome }
 
 // Without this, Excel misreads letters that aren't ASCII.
 const byte_order_mark = "\u{feff}"
 
-pub fn sheet(groups: [Group]) -> Text {
+pub fn sheet(found: Findings) -> Text {
   var writer = csv.Writer.for_people(',')
   counts = Outcome.all.map(outcome => "{outcome.label}")
   shares = Outcome.all.map(outcome => "share_{outcome.label}")
-  writer.write_row(["species", "age", "day", "remaining"] + counts + ["waiting"] + shares)
-  for group in groups {
+  var labels: List<Text> = ["species", "age"]
+  if found.question.split is not none { labels.push("period") }
+  writer.write_row(labels + ["day", "remaining"] + counts + ["waiting"] + shares)
+  for group in found.groups {
     for day in 0..group.curve.days.size { writer.write_row(row(group, day)) }
   }
 
@@ -22,7 +25,9 @@ pub fn sheet(groups: [Group]) -> Text {
 fn row(group: Group, day: Size) -> List<Text> {
   counts = group.curve.days[day]
   waiting = counts.in_care - counts.leaving.sum() - group.curve.remaining(day + 1)
-  var cells: List<Text> = [group.species, group.age.label, "{day}", "{counts.in_care}"]
+  var cells = group.labels()
+  cells.push("{day}")
+  cells.push("{counts.in_care}")
   for count in counts.leaving { cells.push("{count}") }
   cells.push("{waiting}")
   for outcome in Outcome.all {

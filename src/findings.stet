@@ -1,11 +1,12 @@
 // Works out all that the summary, the chart and the daily CSV show, so that they agree.
 import time { Date }
 import ./residents { Resident }
-import ./shelter { Group, Guest }
+import ./shelter { Group, Guest, Period }
 import ./wording
 
-// What the user asked about. The stays that began before `from` are left out.
-pub data Question { as_of: Date, long_term: Size, from: Date? = none }
+// What the user asked about. The stays that began before `from` are left out, and `split`
+// puts each of the others in a period.
+pub data Question { as_of: Date, long_term: Size, from: Date? = none, split: Date? = none }
 
 fn Question.keeps(self, guest: Guest) -> Bool { guest.stay.start >= (@from else return true) }
 
@@ -21,8 +22,8 @@ pub data Findings {
 pub fn Findings.new(all: [Guest], question: Question) -> Findings {
   var groups = shelter.groups(all)
   listed = residents.find(groups, question.long_term)
-  if question.from is not none {
-    groups = shelter.groups(all.filter(guest => question.keeps(guest)))
+  if question.from is not none or question.split is not none {
+    groups = shelter.groups(all.filter(guest => question.keeps(guest)), question.split)
   }
 
   Findings {
@@ -34,6 +35,15 @@ pub fn Findings.new(all: [Guest], question: Question) -> Findings {
   }
 }
 
+pub type Refusal = nothing_kept | empty(Period)
+
+// Says why the options leave nothing to show, or nothing to compare.
+pub fn Findings.refusal(self) -> Refusal? {
+  if @groups.is_empty() { return :nothing_kept }
+  if @question.split is none { return none }
+  :empty(try Period.all.first_where(period => not @groups.any(group => group.period == period)))
+}
+
 // Returns a line for each option that chose the stays.
 pub fn Findings.notes(self) -> List<Text> {
   var lines = List<Text>()
@@ -41,6 +51,8 @@ pub fn Findings.notes(self) -> List<Text> {
     waiting = "{@left_out_waiting.with_commas()} still waiting"
     lines.push("Left out: {wording.stays(@left_out)} that began before {date}, {waiting}")
   }
+
+  if @question.split is some(date) { lines.push("Split at {date}, by the day each stay began") }
 
   lines
 }

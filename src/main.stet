@@ -6,7 +6,7 @@ import time { Date }
 import zone
 import ./chart
 import ./daily
-import ./findings { Findings, Question }
+import ./findings { Findings, Question, Refusal }
 import ./plot
 import ./records { Animal }
 import ./report
@@ -21,6 +21,7 @@ data Options {
   as_of: Date?,          // count up to this date, and not the latest one in the records
   long_term: Size = 90,  // list the animals that have waited this long
   from: Date?,           // leave out the stays that began before this date
+  split: Date?,          // compare the stays that began before this date with those since
 }
 
 Options is cli.Cli {
@@ -30,7 +31,8 @@ Options is cli.Cli {
   daily as "--daily FILE",
   as_of as "--as-of DATE",
   long_term as "--long-term DAYS",
-  from as "--from DATE"
+  from as "--from DATE",
+  split as "--split DATE"
 }
 
 const exit_bad_records: u8 = 1
@@ -44,6 +46,12 @@ fn choose_date(asked: Date?, animals: [Animal]) -> Date {
   date = asked else return shelter.latest_date(animals, today()) else fail NoStays {}
   if date > today() { fail cli.invalid("how-long", "--as-of is in the future") }
   date
+}
+
+table explain(refusal: Refusal) -> LogLine {
+  :nothing_kept   => "--from leaves out every stay"
+  :empty(:before) => "--split leaves no stay before its date"
+  :empty(:since)  => "--split leaves no stay since its date"
 }
 
 fn warn_of_later_records(animals: [Animal], as_of: Date) {
@@ -101,12 +109,19 @@ fn run(options: Options) {
   guests = shelter.guests(animals, as_of)
   if guests.is_empty() { fail NoStays {} }
 
-  found = Findings(guests, Question { as_of, long_term: options.long_term, from: options.from })
-  if found.groups.is_empty() { fail cli.invalid("how-long", "--from leaves out every stay") }
+  question = Question {
+    as_of,
+    long_term: options.long_term,
+    from: options.from,
+    split: options.split,
+  }
+
+  found = Findings(guests, question)
+  if found.refusal() is some(refusal) { fail cli.invalid("how-long", explain(refusal)) }
 
   if options.chart is some(file) { save(file, chart.draw(found, options.days), options, input) }
 
-  if options.daily is some(file) { save(file, daily.sheet(found.groups), options, input) }
+  if options.daily is some(file) { save(file, daily.sheet(found), options, input) }
 
   summary = report.text(found)
   if is_printed(options.chart) or is_printed(options.daily) {

@@ -492,7 +492,7 @@ test "--from may keep just the stay that began on its date" with scenarios {
 }
 
 test "a date that can't be read is a bad option" with scenarios {
-  option = "--from"
+  option = each("--from", "--split")
   message = "{option} must be a date, such as 2026-01-02 (see --help)"
   expect_refusal(six_cats, message, "{option} {each("2026-02-30", "2026", "soon")}", exit_code: 2)
 }
@@ -506,5 +506,35 @@ test "a stay's records are checked even if it's left out" with scenarios {
     """
   message = "line 3: C1: this intake on 2024-04-01 can't be right, as the animal has been in care"
     + ` since 2024-03-01 (a change of home is a "move")`
-  expect_refusal(rows, message, each("--from 2025-01-01", "--from 2026-01-01"))
+  expect_refusal(
+    rows,
+    message,
+    each("--from 2025-01-01", "--from 2026-01-01", "--split 2026-01-01"),
+  )
+}
+
+test "--split needs a kept stay in each period" with scenarios {
+  (args, message) = each(
+    ("--from 2026-01-01 --split 2026-01-01", "--split leaves no stay before its date"),
+    ("--from 2026-02-01 --split 2026-01-01", "--split leaves no stay before its date"),
+    ("--split 2025-03-01", "--split leaves no stay before its date"),
+    ("--split 2026-03-02", "--split leaves no stay since its date"),
+    ("--split 9999-12-31", "--split leaves no stay since its date"),
+    ("--from 2026-03-02 --split 2026-01-01", "--from leaves out every stay"),
+  )
+  expect_refusal(six_cats, "{message} (see --help)", args, exit_code: 2)
+}
+
+test "--split adds a column for the period to the summary and the daily figures" with scenarios {
+  with_records(six_cats, () => {
+    expect summary("--split 2026-03-01 --daily out.csv")[3..6] == [
+      "Species|Age|Period|Stays|adopted|returned|transferred|died|still waiting",
+      "cat|1 to 7 years|before|5|4|0|1|0|0",
+      "cat|1 to 7 years|since|1|1|0|0|0|0",
+    ]
+
+    sheet = read_file("out.csv") else panic("the figures were saved")
+    expect sheet.lines()[0].starts_with("species,age,period,day,remaining,")
+    expect sheet.lines()[1].starts_with("cat,1 to 7 years,before,0,5,")
+  })
 }

@@ -9,7 +9,8 @@ fn rows_of(summary: Str, heading: Str) -> List<Text> {
 test "each row of the summary has its own group's figures" (sample: Sample) {
   var counts = List<Text>(), chances = List<Text>()
   for group in sample.expected() {
-    name = "{group.species}|{group.age.label}"
+    period = group.period.map(it => "|{it.name}") else ""
+    name = "{group.species}|{group.age.label}{period}"
     ends: List<Outcome?> = [:adopted, :returned, :transferred, :died, none]
     tally = ends.map(end => "{group.guests.count(guest => guest.stay.outcome == end)}")
     counts.push("{name}|{group.guests.size}|{tally.join("|")}")
@@ -49,6 +50,10 @@ test "the first lines count each stay once, as kept or left out" (sample: Sample
   if sample.from is some(day) {
     began = "{wording.stays(early.size)} that began before {samples.date_of(day)}"
     expected.push("Left out: {began}, {early.count(it => it.stay.outcome is none)} still waiting")
+  }
+
+  if sample.split is some(day) {
+    expected.push("Split at {samples.date_of(day)}, by the day each stay began")
   }
 
   expect text(sample.findings()).cut_text("\n\n").0 == expected.join("\n")

@@ -3,7 +3,7 @@ import time { Date }
 import ./curve { Curve }
 import ./findings { Findings, Question }
 import ./records
-import ./shelter { Age, Group, Guest }
+import ./shelter { Age, Group, Guest, Period }
 import ./stays { Outcome, Stay }
 
 // Makes a stay of each length and outcome, as of `day_zero`. The outcomes were `days_ago`.
@@ -37,7 +37,14 @@ pub type Visits = List<Visit> where it.size <= 4
 pub type Moves = List<Days> where it.size <= 2
 
 pub type RowOrder = by_animal | oldest_first | newest_first
-pub data Sample { stories: List<Story>, as_of: AsOf, order: RowOrder, from: Days? = none }
+
+pub data Sample {
+  stories: List<Story>,
+  as_of: AsOf,
+  order: RowOrder,
+  from: Days? = none,
+  split: Days? = none,
+}
 
 // One group of cats, with a visit each. In a drawn Sample, a group's longest stay has seldom ended
 // while a shorter one is still waiting, but here it often has.
@@ -120,7 +127,13 @@ pub fn Sample.findings(self, long_term: Size = 90) -> Findings {
   }
 
   file = "animal,date,event,species,born,home\n" + rows.map(row => row.1).join("")
-  question = Question { as_of: @date(), long_term, from: @from.map(day => date_of(day)) }
+  question = Question {
+    as_of: @date(),
+    long_term,
+    from: @from.map(day => date_of(day)),
+    split: @split.map(day => date_of(day)),
+  }
+
   Findings(shelter.guests(records.parse(file), @date()), question)
 }
 
@@ -141,16 +154,26 @@ pub fn Sample.guests(self) -> List<Guest> {
   all
 }
 
+fn Sample.by_period(self, all: [Guest]) -> List<(Period?, List<Guest>)> {
+  day = @split else return [(none, all)]
+  [
+    (:before, all.filter(guest => guest.stay.start <= date_of(day - 1))),
+    (:since, all.filter(guest => guest.stay.start >= date_of(day))),
+  ]
+}
+
 // Returns the groups that the program should show.
 pub fn Sample.expected(self) -> List<Group> {
   var all = @guests(), found = List<Group>()
   if @from is some(day) { all.retain(guest => guest.stay.start >= date_of(day)) }
   for species in Species.all {
     for age in Age.all {
-      guests = all.filter(guest => guest.species == species.name and guest.age == age)
-      if guests.is_empty() { continue }
-      curve = Curve(guests.map(guest => guest.stay))
-      found.push(Group { species: species.name, age, guests, curve })
+      alike = all.filter(guest => guest.species == species.name and guest.age == age)
+      for (period, guests) in @by_period(alike) {
+        if guests.is_empty() { continue }
+        curve = Curve(guests.map(guest => guest.stay))
+        found.push(Group { species: species.name, age, period, guests, curve })
+      }
     }
   }
 

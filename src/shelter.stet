@@ -11,6 +11,21 @@ pub table Age | label: Str {
   unknown     | "age unknown"
 }
 
+pub type Period = before | since
+
+// With no date to split at, there are no periods.
+fn period_of(start: Date, split: Date?) -> Period? {
+  if start < (try split) { :before } else { :since }
+}
+
+pub spec fn is_period_of(period: Period?, start: Date, split: Date?) -> Bool {
+  match period {
+    none => split is none
+    some(:before) => split is some(date) and start < date
+    some(:since) => split is some(date) and date <= start
+  }
+}
+
 // One stay, with the animal that it belongs to. The age is that on the stay's first day, since a
 // later one would move the longest waits into the older groups.
 pub data Guest { id: Text, name: Text, species: Text, age: Age, stay: Stay }
@@ -134,32 +149,47 @@ pub fn guests(animals: [Animal], as_of: Date) -> List<Guest> {
   found
 }
 
-pub data Group { species: Text, age: Age, guests: List<Guest>, curve: Curve }
+pub data Group { species: Text, age: Age, period: Period?, guests: List<Guest>, curve: Curve }
 
-fn Group.new(species: Str, age: Age, alike: [Guest]) -> Group {
-  claim result.species == species and result.age == age and result.guests == alike
+fn Group.new(species: Str, age: Age, period: Period?, alike: [Guest]) -> Group {
+  claim result.species == species and result.age == age and result.period == period
+  claim result.guests == alike
   claim result.curve.is_of(result.guests.map(guest => guest.stay.span()))
 
-  Group { species, age, guests: alike, curve: Curve(alike.map(guest => guest.stay)) }
+  Group { species, age, period, guests: alike, curve: Curve(alike.map(guest => guest.stay)) }
 }
 
-spec fn Group.is_for(self, entry: Entry) -> Bool { @species == entry.species and @age == entry.age }
+spec fn Group.is_for(self, entry: Entry, split: Date?) -> Bool {
+  @species == entry.species and @age == entry.age and is_period_of(@period, entry.span.start, split)
+}
+
+fn Guest.group_key(self, split: Date?) -> (Text, Age, Period?) {
+  (@species, @age, period_of(@stay.start, split))
+}
+
+// Returns the cells that name a group in a table.
+pub fn Group.labels(self) -> List<Text> {
+  var cells: List<Text> = [@species, @age.label]
+  if @period is some(period) { cells.push(period.name) }
+  cells
+}
 
 // Counts the stays with this outcome, or with none, those that are still waiting.
 pub fn Group.count(self, outcome: Outcome?) -> Size {
   @guests.count(guest => guest.stay.outcome == outcome)
 }
 
-// Returns the groups that have any stays, by species and then from young to old.
-pub fn groups(all: [Guest]) -> List<Group> {
-  // Each stay has just one group, and a group holds just the stays of its species and age.
+// Returns the groups that have any stays, by species, then from young to old, and then by period.
+pub fn groups(all: [Guest], split: Date? = none) -> List<Group> {
+  // Each stay has just one group, and a group holds just the stays of its species, age and period.
   claim every guest in all {
-    any group in result { group.is_for(guest.entry()) }
+    any group in result { group.is_for(guest.entry(), split) }
   }
 
-  claim result.all_distinct(group => (group.species, group.age))
+  claim result.all_distinct(group => (group.species, group.age, group.period))
   claim every group in result {
-    group.guests.size > 0 and group.guests == all.filter(guest => group.is_for(guest.entry()))
+    group.guests.size > 0
+      and group.guests == all.filter(guest => group.is_for(guest.entry(), split))
   }
 
   claim result.sum(group => group.guests.size) == all.size
@@ -169,18 +199,18 @@ pub fn groups(all: [Guest]) -> List<Group> {
     group.curve.is_of(group.guests.map(guest => guest.stay.span()))
   }
 
-  members: Map<(Text, Age), List<Guest>> = all.group_by(guest => (guest.species, guest.age))
-  var found = members.map(((species, age), alike) => Group(species, age, alike))
+  members: Map<(Text, Age, Period?), List<Guest>> = all.group_by(guest => guest.group_key(split))
+  var found = members.map(((species, age, period), alike) => Group(species, age, period, alike))
 
   // The claims are proved of the unsorted groups, and then carried through the sort.
-  proof sum_by_groups(all, guest => (guest.species, guest.age), members, _ => 1)
+  proof sum_by_groups(all, guest => guest.group_key(split), members, _ => 1)
   prove every group in found {
-    group.guests == all.filter(guest => group.is_for(guest.entry()))
+    group.guests == all.filter(guest => group.is_for(guest.entry(), split))
   } by {
     filter_same(
       all,
-      guest => (guest.species, guest.age) == (group.species, group.age),
-      guest => group.is_for(guest.entry()),
+      guest => guest.group_key(split) == (group.species, group.age, group.period),
+      guest => group.is_for(guest.entry(), split),
     )
   }
 
@@ -192,35 +222,43 @@ pub fn groups(all: [Guest]) -> List<Group> {
 
   prove every group in found { group.guests.size > 0 }
   prove every guest in all {
-    any group in found { group.is_for(guest.entry()) }
+    any group in found { group.is_for(guest.entry(), split) }
   }
 
   spec unsorted = found
-  found.sort_by(group => (group.species[..], Int(group.age)))
+  found.sort_by(group => (group.species[..], Int(group.age), group.period == :since))
   proof permutation_has_same_items(found, unsorted)
-  proof permutation_distinct(found, unsorted, group => (group.species, group.age))
+  proof permutation_distinct(found, unsorted, group => (group.species, group.age, group.period))
   found
 }
 
-// The stays that the records describe for this group's species and age.
-spec fn Group.on_record(self, animals: [Animal], as_of: Date) -> [Span] {
+// The stays that the records describe for this group's species, age and period.
+spec fn Group.on_record(self, animals: [Animal], as_of: Date, split: Date?) -> [Span] {
   animals
     .flat_map(animal => entries_of(animal, as_of))
-    .filter(entry => @is_for(entry))
+    .filter(entry => @is_for(entry, split))
     .map(entry => entry.span)
 }
 
 // Each group's counts match the records on every day. This spans `guests`, `groups` and the curve.
-pub proof fn counts_match_the_records(animals: [Animal], as_of: Date, at: Size, day: Size) {
-  require guests(animals, as_of) returns all and groups(all) returns _ and at < groups(all).size
+pub proof fn counts_match_the_records(
+  animals: [Animal],
+  as_of: Date,
+  split: Date?,
+  at: Size,
+  day: Size,
+) {
+  require guests(animals, as_of) returns all
+    and groups(all, split) returns _
+    and at < groups(all, split).size
 
-  spec group = groups(guests(animals, as_of))[at]
-  spec recorded = group.on_record(animals, as_of)
+  spec group = groups(guests(animals, as_of), split)[at]
+  spec recorded = group.on_record(animals, as_of, split)
   claim group.curve.is_of(recorded)
   claim every stay in recorded { stay.is_as_of(as_of) }
   claim group.curve.remaining(day) == recorded.count(span => span.days >= day)
 
-  spans_in_group(guests(animals, as_of), group)
+  spans_in_group(guests(animals, as_of), group, split)
 }
 
 // While any of a group is waiting, it has no figure for a day that none of its stays could have
@@ -228,15 +266,18 @@ pub proof fn counts_match_the_records(animals: [Animal], as_of: Date, at: Size, 
 pub proof fn no_figure_outruns_the_records(
   animals: [Animal],
   as_of: Date,
+  split: Date?,
   at: Size,
   outcome: Outcome,
   waited: Size,
   day: Size,
 ) {
-  require guests(animals, as_of) returns all and groups(all) returns _ and at < groups(all).size
+  require guests(animals, as_of) returns all
+    and groups(all, split) returns _
+    and at < groups(all, split).size
 
-  spec group = groups(guests(animals, as_of))[at]
-  spec recorded = group.on_record(animals, as_of)
+  spec group = groups(guests(animals, as_of), split)[at]
+  spec recorded = group.on_record(animals, as_of, split)
 
   require recorded.any(stay => stay.outcome is none), waited < group.curve.days.size
   require every stay in recorded { days_between(stay.start, as_of) < day }
@@ -247,12 +288,15 @@ pub proof fn no_figure_outruns_the_records(
   claim if group.curve.median() is some(median) { median < day }
   claim if group.curve.median_ahead(waited) is some(more) { waited + more < day }
 
-  counts_match_the_records(animals, as_of, at, day)
+  counts_match_the_records(animals, as_of, split, at, day)
   longest = recorded.max_by(stay => stay.days) else return
   curve.reach_follows_the_stays(group.curve, recorded, longest, as_of, day)
 }
 
-proof fn spans_in_group(all: [Guest], group: Group) {
-  claim all.filter(guest => group.is_for(guest.entry())).map(guest => guest.stay.span())
-    == all.map(guest => guest.entry()).filter(entry => group.is_for(entry)).map(entry => entry.span)
+proof fn spans_in_group(all: [Guest], group: Group, split: Date?) {
+  claim all.filter(guest => group.is_for(guest.entry(), split)).map(guest => guest.stay.span())
+    == all
+      .map(guest => guest.entry())
+      .filter(entry => group.is_for(entry, split))
+      .map(entry => entry.span)
 }

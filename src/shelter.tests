@@ -20,8 +20,10 @@ test "a leap day's birthday is on March 1 in other years" {
 }
 
 // Sorts each group by animal, since its own order depends on the file's.
-fn members(all: [Group]) -> List<(Text, Age, List<Guest>)> {
-  all.map(group => (group.species, group.age, group.guests.sorted_by(guest => guest.id[..])))
+fn members(all: [Group]) -> List<(Text, Age, Period?, List<Guest>)> {
+  all.map(
+    group => (group.species, group.age, group.period, group.guests.sorted_by(guest => guest.id[..]))
+  )
 }
 
 test "rows in any order give back the stays that they were written from" (sample: Sample) {
