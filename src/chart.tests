@@ -1,7 +1,7 @@
 import time { Date }
 import ./findings { Question }
 import ./records
-import ./samples { Days, Sample, Visit }
+import ./samples { Days, Drawn, Sample, Visit }
 import ./shelter
 import ./stays { Outcome }
 
@@ -137,9 +137,10 @@ fn counts_as_read(picture: Str) -> List<Text> {
 }
 
 test "the counts match the records for each species and age, on any axis" (
-  sample: Sample,
+  drawn: Drawn,
   axis_end: AxisEnd?,
 ) {
+  sample = drawn.each_sample()
   picture = draw(sample.findings(), axis_end.map(day => LastDay(day)))
   days = Set.of(found(picture, "day").filter_map(label => label.to_int())).keys()
   var expected = List<Text>()
@@ -161,9 +162,10 @@ test "the counts match the records for each species and age, on any axis" (
 }
 
 test "each group has its own median, even if the axis is too short for its dot" (
-  sample: Sample,
+  drawn: Drawn,
   axis_end: AxisEnd,
 ) {
+  sample = drawn.each_sample()
   picture = draw(sample.findings(), LastDay(axis_end))
   var waits = List<Text>(), dots = List<Text>()
   for group in sample.expected() {
@@ -214,9 +216,10 @@ fn expect_steps(
 }
 
 test "each curve and band is at its own group's share on every day" (
-  sample: Sample,
+  drawn: Drawn,
   axis_end: AxisEnd,
 ) {
+  sample = drawn.each_sample()
   expect_lines(sample, axis_end)
 }
 
@@ -284,9 +287,7 @@ fn resident_labels(sample: Sample, long_term: Days) -> List<Text> {
   labels[top..].map(label => label.words)
 }
 
-test "the residents' table is the same whichever stays are shown" (
-  sample: Sample,
-  long_term: Days,
-) {
+test "the residents' table is the same whichever stays are shown" (drawn: Drawn, long_term: Days) {
+  sample = drawn.each_sample()
   expect resident_labels(sample, long_term) == resident_labels(sample.whole(), long_term)
 }

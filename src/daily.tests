@@ -1,6 +1,7 @@
-import ./samples { Sample }
+import ./samples { Drawn }
 
-test "there's a row for each group and day, whose counts match the records" (sample: Sample) {
+test "there's a row for each group and day, whose counts match the records" (drawn: Drawn) {
+  sample = drawn.each_sample()
   var expected = List<Text>()
   ends: List<Outcome?> = [:adopted, :returned, :transferred, :died, none]
   for group in sample.expected() {

@@ -1,4 +1,4 @@
-import ./samples { Days, Sample, Visit }
+import ./samples { Days, Drawn, Sample, Visit }
 
 // Returns the rows below the headings of one of the summary's tables, with a bar between cells.
 fn rows_of(summary: Str, heading: Str) -> List<Text> {
@@ -6,7 +6,8 @@ fn rows_of(summary: Str, heading: Str) -> List<Text> {
   below.cut_text("\n\n").0.trim().lines().map(line => samples.with_bars(line))
 }
 
-test "each row of the summary has its own group's figures" (sample: Sample) {
+test "each row of the summary has its own group's figures" (drawn: Drawn) {
+  sample = drawn.each_sample()
   var counts = List<Text>(), chances = List<Text>()
   for group in sample.expected() {
     period = group.period.map(it => "|{it.name}") else ""
@@ -43,7 +44,8 @@ test "a chance is a dash just when the records don't reach its day" (
   }
 }
 
-test "the first lines count each stay once, as kept or left out" (sample: Sample) {
+test "the first lines count each stay once, as kept or left out" (drawn: Drawn) {
+  sample = drawn.each_sample()
   all = sample.guests()
   early = all.filter(guest => sample.from is some(day) and guest.stay.start < samples.date_of(day))
   var expected: List<Text> = ["{wording.stays(all.size - early.size)} as of {sample.date()}"]
@@ -65,6 +67,7 @@ fn residents_part(sample: Sample, long_term: Days) -> Text {
     else panic("the summary has that part")
 }
 
-test "the residents are the same whichever stays are shown" (sample: Sample, long_term: Days) {
+test "the residents are the same whichever stays are shown" (drawn: Drawn, long_term: Days) {
+  sample = drawn.each_sample()
   expect residents_part(sample, long_term) == residents_part(sample.whole(), long_term)
 }

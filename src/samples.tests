@@ -46,6 +46,15 @@ pub data Sample {
   split: Days? = none,
 }
 
+// Tests draw this in place of a Sample, so that a shelter is tried with and without each option.
+pub data Drawn { stories: List<Story>, as_of: AsOf, order: RowOrder, from: Days, split: Days }
+
+pub fn Drawn.each_sample(self) -> Sample {
+  from: Days? = each(none, some(@from))
+  split: Days? = each(none, some(@split))
+  Sample { stories: @stories, as_of: @as_of, order: @order, from, split }
+}
+
 // One group of cats, with a visit each. In a drawn Sample, a group's longest stay has seldom ended
 // while a shorter one is still waiting, but here it often has.
 pub fn new_shelter(visits: [Visit], days_open: Days) -> Sample {

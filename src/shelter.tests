@@ -1,5 +1,5 @@
 import ./records
-import ./samples { Sample }
+import ./samples { Drawn }
 
 fn date(text: Str) -> Date { Date.parse(text) else panic("that's a date") }
 
@@ -26,7 +26,8 @@ fn members(all: [Group]) -> List<(Text, Age, Period?, List<Guest>)> {
   )
 }
 
-test "rows in any order give back the stays that they were written from" (sample: Sample) {
+test "rows in any order give back the stays that they were written from" (drawn: Drawn) {
+  sample = drawn.each_sample()
   expect members(sample.findings().groups) == members(sample.expected())
 }
 
