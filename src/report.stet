@@ -1,19 +1,24 @@
 // The summary that the command prints.
+import time { Date }
 import unicode { Align }
+import ./changes { Change }
 import ./findings { Findings }
 import ./residents { Resident }
 import ./shelter { Group }
 import ./stays { Outcome }
 import ./wording
 
-const milestones = [30, 90, 180, 365]
-
 pub fn text(found: Findings) -> Text {
   total = found.groups.sum(group => group.guests.size)
   var heading = "{wording.stays(total)} as of {found.question.as_of}\n"
   for note in found.notes() { heading.add("{note}\n") }
-  waiting = residents_table(found.residents, found.question.long_term)
-  [heading, counts_table(found), chances_table(found), waiting].join("\n")
+  var parts: List<Text> = [heading, counts_table(found), chances_table(found)]
+  if found.question.split is some(split) {
+    parts.push(changes_table(changes.find(found.groups), split))
+  }
+
+  parts.push(residents_table(found.residents, found.question.long_term))
+  parts.join("\n")
 }
 
 fn counts_table(found: Findings) -> Text {
@@ -25,9 +30,8 @@ fn counts_table(found: Findings) -> Text {
 }
 
 fn chances_table(found: Findings) -> Text {
-  headings = milestones.map(day => "by day {day}") + ["Median wait"]
-  "Chance of adoption\n" + group_table(found, headings, group => {
-    chances = milestones.map(day => wording.percent(group.curve.share(:adopted, day)))
+  "Chance of adoption\n" + group_table(found, wording.chance_headings(), group => {
+    chances = wording.milestones.map(day => wording.percent(group.curve.share(:adopted, day)))
     chances + [wording.median(group.curve.median())]
   })
 }
@@ -37,6 +41,16 @@ fn group_table(found: Findings, headings: [Text], figures: fn(Group) -> List<Tex
   var labels: List<Text> = ["Species", "Age"]
   if found.question.split is not none { labels.push("Period") }
   lined_up(labels, headings, found.groups.map(group => group.labels() + figures(group)))
+}
+
+fn changes_table(all: [Change], split: Date) -> Text {
+  heading = "{wording.changes_heading(split)}\n"
+  if all.is_empty() {
+    return "{heading}No species and age has stays in both periods.\n"
+  }
+
+  rows = all.map(change => [change.species, "{change.age.label}"] + change.figures())
+  heading + lined_up(["Species", "Age"], changes.figure_headings(), rows)
 }
 
 fn residents_table(all: [Resident], long_term: Size) -> Text {

@@ -71,3 +71,41 @@ test "the residents are the same whichever stays are shown" (drawn: Drawn, long_
   sample = drawn.each_sample()
   expect residents_part(sample, long_term) == residents_part(sample.whole(), long_term)
 }
+
+// Subtracts two cells as a reader would.
+fn difference(before: Str, since: Str, unit: Str) -> Text {
+  [first, second] =
+    [before, since].filter_map(cell => cell.cut(' ').0.trim_suffix("%").to_int()) else return "-"
+  match second - first {
+    0 => "same"
+    1 => "+1 {unit}"
+    -1 => "-1 {unit}"
+    else => if second > first { "+{second - first} {unit}s" } else { "{second - first} {unit}s" }
+  }
+}
+
+test "each change is the difference between the printed figures" (drawn: Drawn) {
+  sample = drawn.each_sample()
+  summary = text(sample.findings())
+  day = sample.split else {
+    expect not summary.contains("Change")
+    return
+  }
+
+  chances = rows_of(summary, "Median wait").map(row => row.split('|').map(cell => "{cell}"))
+  groups = sample.expected()
+  var expected = List<Text>()
+  for one, before in chances {
+    for other, since in chances {
+      if before[..2] != since[..2] or before[2] != "before" or since[2] != "since" { continue }
+      points = [3, 4, 5, 6].map(column => difference(before[column], since[column], "point"))
+      median = difference(before[7], since[7], "day")
+      based_on = wording.evidence(min(groups[one].guests.size, groups[other].guests.size))
+      expected.push((before[..2] + points + [median, based_on]).join("|"))
+    }
+  }
+
+  rows = rows_of(summary, "Change since {samples.date_of(day)}")
+  expect rows[1..] == expected
+  expect (rows[0] == "No species and age has stays in both periods.") == expected.is_empty()
+}

@@ -1,4 +1,5 @@
 // How figures are written, so that the summary and the chart agree.
+import time { Date }
 import ./curve { Share, everyone }
 
 pub fn days(count: Size) -> Text { count.with_noun("day", "days") }
@@ -6,9 +7,24 @@ pub fn days(count: Size) -> Text { count.with_noun("day", "days") }
 pub fn stays(count: Size) -> Text { count.with_noun("stay", "stays") }
 
 // Rounds down, so that a curve with no median never shows 50%.
-pub fn percent(share: Share?) -> Text { "{(share else return "-") * 100 / everyone}%" }
+pub fn whole_percent(share: Share) -> Int { share * 100 / everyone }
+
+pub fn percent(share: Share?) -> Text { "{whole_percent(share else return "-")}%" }
 
 pub fn median(day: Size?) -> Text { days(day else return "not reached") }
+
+// The days by which a group's chance of adoption is given.
+pub const milestones: [Size] = [30, 90, 180, 365]
+
+pub fn chance_headings() -> List<Text> { milestones.map(day => "by day {day}") + ["Median wait"] }
+
+pub fn changes_heading(split: Date) -> Text { "Change since {split}" }
+
+pub fn change(difference: Int?, unit: Str) -> Text {
+  amount = difference else return "-"
+  if amount == 0 { return "same" }
+  "{if amount > 0 { "+" } else { "-" }}{amount.abs().with_noun(unit)}"
+}
 
 const few_stays = 10
 
@@ -28,3 +44,5 @@ pub fn residents_heading(count: Size, long_term: Size) -> Text {
 expect [0, 9, 10].map(count => evidence(count)) == ["no stays", "only 9 stays", "10 stays"]
 expect percent(4999) == "49%" and percent(5000) == "50%" and percent(none) == "-"
 expect median(0) == "0 days" and median(1) == "1 day" and median(none) == "not reached"
+expect change(-1, "point") == "-1 point" and change(1200, "day") == "+1,200 days"
+expect change(0, "day") == "same" and change(none, "day") == "-"
