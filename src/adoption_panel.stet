@@ -1,8 +1,9 @@
 // One species' adoption curves, a color for each age, above the table of animals remaining.
 import markup
+import time { Date }
 import ./curve { everyone, half }
 import ./plot { Plot }
-import ./shelter { Group }
+import ./shelter { Group, Period }
 import ./svg
 import ./wording
 
@@ -16,6 +17,19 @@ pub fn table_height(groups: [Group]) -> F64 { table_offset + row_height * F64(gr
 pub fn draw(area: Plot, groups: [Group]) -> Html {
   curves = groups.map(group => adoption_curve(area, group))
   "{axes(area)}{curves}{remaining_table(area, groups)}"
+}
+
+// Says which line is which period's, above the plot's right-hand end.
+pub fn period_key(area: Plot, split: Date) -> Html {
+  var out: Html = "", x = area.left + area.width - 390.0
+  y = area.top - 16.0
+  for (period, stroke) in [(Period.before, "Dashed"), (Period.since, "Solid")] {
+    out.add(svg.path([(x, y), (x + 24.0, y)], "key-line {period.name}"))
+    out.add(svg.text(x + 30.0, y + 4.0, "period small", "{stroke}: began {period.name} {split}"))
+    x += 210.0
+  }
+
+  out
 }
 
 fn axes(area: Plot) -> Html {
@@ -35,8 +49,14 @@ fn axes(area: Plot) -> Html {
   out
 }
 
+// Returns the classes for a group's line and its dot.
+fn look(group: Group) -> Text {
+  period = group.period else return group.age.name
+  "{group.age.name} {period.name}"
+}
+
 fn adoption_curve(area: Plot, group: Group) -> Html {
-  var out = area.path(area.steps(group.curve, [:adopted]), "curve {group.age.name}")
+  var out = area.path(area.steps(group.curve, [:adopted]), "curve {look(group)}")
   waiting = group.guests.filter(guest => guest.stay.outcome is none)
   for day in Set.of(waiting.map(guest => guest.stay.days)) {
     if day > area.last_day { continue }
@@ -45,7 +65,7 @@ fn adoption_curve(area: Plot, group: Group) -> Html {
   }
 
   if group.curve.median() is some(day) and day <= area.last_day {
-    out.add(svg.dot(area.x(day), area.y(half), "median {group.age.name}"))
+    out.add(svg.dot(area.x(day), area.y(half), "median {look(group)}"))
   }
 
   out
@@ -57,7 +77,7 @@ fn remaining_table(area: Plot, groups: [Group]) -> Html {
   var out = svg.text(label_end, y, "end strong", "Animals remaining")
   for group in groups {
     y += row_height
-    out.add(svg.text(label_end, y, "end strong {group.age.name}", group.age.label))
+    out.add(svg.text(label_end, y, "end strong {group.age.name}", group.title()))
     for day in area.ticks(most_ticks) {
       count = group.curve.remaining(day).with_commas()
       out.add(svg.text(area.x(day), y, "count middle {group.age.name}", count))

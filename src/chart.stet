@@ -1,5 +1,6 @@
 // Lays out the SVG chart, with a section for each species and one for the long-term residents.
 import markup
+import time { Date }
 import unicode
 import ./adoption_panel
 import ./findings { Findings }
@@ -20,9 +21,10 @@ pub fn draw(shown: Findings, last_day: LastDay?) -> Text {
   groups = shown.groups
   axis_end = last_day else whole_axis(groups)
   var y = 58.0
-  var body = heading(edit y, shown)
+  var body: Html = if shown.question.split is none { "" } else { svg.period_style }
+  body.add(heading(edit y, shown))
   for species in groups.chunks_by(group => group.species[..]) {
-    body.add(species_section(edit y, species, axis_end))
+    body.add(species_section(edit y, species, axis_end, shown.question.split))
   }
 
   body.add(residents_section(edit y, shown.residents, shown.question.long_term))
@@ -62,10 +64,12 @@ fn section_heading(y: F64, words: Str) -> Html {
   "{rule}{svg.text(margin, y + 34.0, "heading", words)}"
 }
 
-fn species_section(edit y: F64, groups: [Group], last_day: LastDay) -> Html {
+fn species_section(edit y: F64, groups: [Group], last_day: LastDay, split: Date?) -> Html {
   var out = section_heading(y, "{capitalized(groups[0].species)}: {totals(groups)}")
-  area = Plot { left: 190.0, top: y + 78.0, width: 540.0, height: 260.0, last_day }
+  left = if split is none { 190.0 } else { 214.0 }  // A period makes a row's label longer.
+  area = Plot { left, top: y + 78.0, width: 730.0 - left, height: 260.0, last_day }
   out.add(adoption_panel.draw(area, groups))
+  if split is some(date) { out.add(adoption_panel.period_key(area, date)) }
   out.add(outcome_panel.draw(780.0, area.top, groups, last_day))
   height = max(area.height + adoption_panel.table_height(groups), outcome_panel.height(groups))
   y = area.top + height + 28.0

@@ -1,4 +1,3 @@
-import time { Date }
 import ./findings { Question }
 import ./records
 import ./samples { Days, Drawn, Sample, Visit }
@@ -7,9 +6,9 @@ import ./stays { Outcome }
 
 const as_of = Date { year: 2025, month: 1, day: 31 }
 
-fn chart_of(rows: Str, last_day: LastDay? = none) -> Text {
+fn chart_of(rows: Str, last_day: LastDay? = none, split: Date? = none) -> Text {
   animals = records.parse("animal,date,event,species\n{rows}")
-  draw(Findings(shelter.guests(animals, as_of), Question { as_of, long_term: 5 }), last_day)
+  draw(Findings(shelter.guests(animals, as_of), Question { as_of, long_term: 5, split }), last_day)
 }
 
 // Returns what's between `open` and `close` in each element whose classes begin with `class`.
@@ -152,13 +151,22 @@ test "the counts match the records for each species and age, on any axis" (
       none => expect group.guests.all(guest => guest.stay.days <= last)
     }
 
+    period = group.period.map(it => ", {it.name}") else ""
     for day in days {
       remaining = group.guests.count(guest => guest.stay.days >= day)
-      expected.push("{group.species}, {group.age.label}, day {day}: {remaining}")
+      expected.push("{group.species}, {group.age.label}{period}, day {day}: {remaining}")
     }
   }
 
   expect counts_as_read(picture) == expected
+}
+
+fn look_of(group: Group) -> Text {
+  match group.period {
+    none => group.age.name
+    some(:before) => "{group.age.name} before"
+    some(:since) => "{group.age.name} since"
+  }
 }
 
 test "each group has its own median, even if the axis is too short for its dot" (
@@ -173,7 +181,7 @@ test "each group has its own median, even if the axis is too short for its dot" 
       none => waits.push("Median wait: not reached")
       some(day) => {
         waits.push("Median wait: {day.with_noun("day", "days")}")
-        if day <= axis_end { dots.push("median {group.age.name}") }
+        if day <= axis_end { dots.push("median {look_of(group)}") }
       }
     }
   }
@@ -234,8 +242,8 @@ test "a new shelter's curve and bands stop where its records do" (
 fn expect_lines(sample: Sample, axis_end: AxisEnd) {
   picture = draw(sample.findings(), LastDay(axis_end))
   groups = sample.expected()
-  curves = lines_in(picture, "curve", 540.0, -260.0)
-  expect found(picture, "curve", "class='curve ", "'") == groups.map(group => "{group.age.name}")
+  curves = lines_in(picture, "curve", if sample.split is none { 540.0 } else { 516.0 }, -260.0)
+  expect found(picture, "curve", "class='curve ", "'") == groups.map(group => look_of(group))
   for at, group in groups {
     expect_steps(curves[at], sample, group, [:adopted], axis_end)
   }
@@ -290,4 +298,36 @@ fn resident_labels(sample: Sample, long_term: Days) -> List<Text> {
 test "the residents' table is the same whichever stays are shown" (drawn: Drawn, long_term: Days) {
   sample = drawn.each_sample()
   expect resident_labels(sample, long_term) == resident_labels(sample.whole(), long_term)
+}
+
+test "only a split chart has dashed curves, and a key says which they are" {
+  picture = chart_of(three_cats, split: Date { ..as_of, day: 25 })
+  expect found(picture, "note") == ["Split at 2025-01-25, by the day each stay began"]
+  expect found(picture, "curve", "class='", "'") == ["curve unknown before", "curve unknown since"]
+  expect picture.contains(".curve.before, .key-line.before \{ stroke-dasharray:")
+  expect found(picture, "key-line", "class='key-line ", "'") == ["before", "since"]
+  expect found(picture, "period")
+    == ["Dashed: began before 2025-01-25", "Solid: began since 2025-01-25"]
+  expect not chart_of(three_cats).contains("before")
+}
+
+test "each group's outcomes are labeled, with an age's periods side by side" (drawn: Drawn) {
+  sample = drawn.each_sample()
+  labels = labels_in(draw(sample.findings(), none))
+  var titles = List<Label>()
+  for at, label in labels {
+    if label.class.starts_with("wait") { titles.push(labels[at - 1]) }
+  }
+
+  groups = sample.expected()
+  expect Set.of(titles.map(label => (label.x, label.y))).size == groups.size
+  for at, group in groups {
+    period = group.period else continue
+    expect titles[at].words == "{group.age.label}, {period.name}"
+    expect titles[at].x == if period == :before { "780" } else { "982" }
+    for earlier, other in groups[..at] {
+      expect (titles[earlier].y == titles[at].y)
+        == (other.species == group.species and other.age == group.age)
+    }
+  }
 }

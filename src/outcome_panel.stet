@@ -1,4 +1,4 @@
-// A small plot for each age, which stacks every outcome. Adoptions grow from the bottom and the
+// A small plot for each group, which stacks every outcome. Adoptions grow from the bottom and the
 // other outcomes from the top, so the band between them is the share that's still in care.
 import markup
 import ./curve { everyone, half }
@@ -14,17 +14,26 @@ const column_width = 202.0
 const row_height = 172.0
 const key_height = 24.0
 
+// Returns the row and the column of a group's plot. With periods, each age has a row to itself, and
+// each period a column.
+fn place(groups: [Group], at: Size) -> (Int, Int) {
+  period = groups[at].period else return (at / columns, at % columns)
+  (groups[..at + 1].chunks_by(group => group.age).size - 1, Int(period))
+}
+
 pub fn height(groups: [Group]) -> F64 {
-  key_height + row_height * F64(groups.size.ceil_div(columns))
+  (last_row, _) = place(groups, groups.size - 1)
+  key_height + row_height * F64(last_row + 1)
 }
 
 pub fn draw(left: F64, top: F64, groups: [Group], last_day: LastDay) -> Html {
   var out = svg.text(left, top - 12.0, "strong", "Share with each outcome")
   out.add(key(left, top))
   for at, group in groups {
+    (row, column) = place(groups, at)
     area = Plot {
-      left: left + column_width * F64(at % columns),
-      top: top + key_height + 38.0 + row_height * F64(at / columns),
+      left: left + column_width * F64(column),
+      top: top + key_height + 38.0 + row_height * F64(row),
       width: 178.0,
       height: 106.0,
       last_day,
@@ -68,7 +77,7 @@ fn stack(area: Plot, group: Group) -> Html {
 
 fn labels(area: Plot, group: Group) -> Html {
   median = "Median wait: {wording.median(group.curve.median())}"
-  var out = svg.text(area.left, area.top - 23.0, "strong {group.age.name}", group.age.label)
+  var out = svg.text(area.left, area.top - 23.0, "strong {group.age.name}", group.title())
   out.add(svg.text(area.left, area.top - 7.0, "wait {group.age.name}", median))
   for day in area.ticks(4) {
     out.add(svg.text(area.x(day), area.bottom() + 14.0, "small middle quiet", day.with_commas()))

@@ -174,6 +174,9 @@ pub fn Group.labels(self) -> List<Text> {
   cells
 }
 
+// Names a group among those of its species.
+pub fn Group.title(self) -> Text { @labels()[1..].join(", ") }
+
 // Counts the stays with this outcome, or with none, those that are still waiting.
 pub fn Group.count(self, outcome: Outcome?) -> Size {
   @guests.count(guest => guest.stay.outcome == outcome)

@@ -3,6 +3,9 @@ import markup
 
 const style: Html = embed "style.html"
 
+// Only a chart that has periods includes this.
+pub const period_style: Html = embed "period_style.html"
+
 pub fn document(width: F64, height: F64, title: Str, body: Html) -> Text {
   picture: Html = """
     <svg xmlns="http://www.w3.org/2000/svg" width="{number(width)}" height="{number(height)}" viewBox="0 0 {number(width)} {number(height)}">
