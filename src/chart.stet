@@ -3,6 +3,8 @@ import markup
 import time { Date }
 import unicode
 import ./adoption_panel
+import ./change_panel
+import ./changes
 import ./findings { Findings }
 import ./outcome_panel
 import ./plot { LastDay, Plot }
@@ -71,8 +73,14 @@ fn species_section(edit y: F64, groups: [Group], last_day: LastDay, split: Date?
   out.add(adoption_panel.draw(area, groups))
   if split is some(date) { out.add(adoption_panel.period_key(area, date)) }
   out.add(outcome_panel.draw(780.0, area.top, groups, last_day))
-  height = max(area.height + adoption_panel.table_height(groups), outcome_panel.height(groups))
-  y = area.top + height + 28.0
+  var bottom = area.bottom() + adoption_panel.table_height(groups)
+  if split is some(date) {
+    changed = changes.find(groups)
+    out.add(change_panel.draw(margin, bottom + 42.0, changed, date))
+    bottom += 42.0 + change_panel.height(changed)
+  }
+
+  y = max(bottom, area.top + outcome_panel.height(groups)) + 28.0
   out
 }
 

@@ -1,5 +1,6 @@
 import ./findings { Question }
 import ./records
+import ./report
 import ./samples { Days, Drawn, Sample, Visit }
 import ./shelter
 import ./stays { Outcome }
@@ -330,4 +331,98 @@ test "each group's outcomes are labeled, with an age's periods side by side" (dr
         == (other.species == group.species and other.age == group.age)
     }
   }
+}
+
+// Reads each row of changes, with the species whose heading is above it.
+fn changes_as_read(picture: Str) -> List<Text> {
+  var rows = List<Text>(), species = ""
+  for line in labels_in(picture).chunks_by(label => label.y[..]) {
+    if line[0].class == "heading" { species = line[0].words.cut(':').0.lower_ascii() }
+    if line[0].class.starts_with("changes") {
+      rows.push("{species}|{line.map(label => label.words).join("|")}")
+    }
+  }
+
+  rows
+}
+
+test "each species has the changes that the summary gives it" (drawn: Drawn) {
+  shown = drawn.each_sample().findings()
+  printed = report.text(shown).cut_text("Change since").1 else ""
+  rows = printed.cut_text("\n\n").0.lines().map(line => samples.with_bars(line))
+  var expected = List<Text>()
+  for species in Set.of(shown.groups.map(group => group.species)) {
+    split = shown.question.split else continue
+    own = rows.filter(row => row.starts_with("{species}|"))
+    expected.push("{species}|Change since {split}")
+    if own.is_empty() {
+      expected.push("{species}|No age of this species has stays in both periods.")
+    } else {
+      expected.push("{species}|Age|by day 30|by day 90|by day 180|by day 365|Median wait|Based on")
+    }
+
+    expected.append(own)
+  }
+
+  expect changes_as_read(draw(shown, none)) == expected
+}
+
+data Bounds { left: F64, right: F64, top: F64, bottom: F64 }
+
+// This gives every character the width of a digit, which is more than these labels average.
+fn Label.bounds(self) -> Bounds {
+  classes = @class.words().list()
+  size = match @class[..] {
+    "title" => 28.0
+    "heading" => 19.0
+    else => if classes.has("small") { 11.0 } else { 13.0 }
+  }
+
+  across = 0.56 * size * F64(@words.size)
+  anchor = if classes.has("end") { 1.0 } else if classes.has("middle") { 0.5 } else { 0.0 }
+  left = (@x.to_float() else panic("x is a number")) - anchor * across
+  baseline = @y.to_float() else panic("y is a number")
+  Bounds { left, right: left + across, top: baseline - 0.9 * size, bottom: baseline + 0.25 * size }
+}
+
+fn Bounds.overlaps(self, other: Bounds) -> Bool {
+  @left < other.right and other.left < @right and @top < other.bottom and other.top < @bottom
+}
+
+fn expect_no_overlap(picture: Str) {
+  labels = labels_in(picture)
+  all = labels.map(label => label.bounds())
+  for at, bounds in all {
+    expect bounds.left >= 0.0
+    clash = all[..at].find_where(other => other.overlaps(bounds))
+    expect clash.map(other => (labels[other].words, labels[at].words)) is none
+  }
+}
+
+test "no text overlaps when a species has all eight groups" {
+  var rows = "animal,date,event,species,born\nD,2024-01-01,intake,dog,\n"
+  for (year, adopted) in [(1990, 2024), (2025, 2025)] {
+    births: List<Text> = ["{year}-01-01", "{year - 3}-01-01", "{year - 9}-01-01", ""]
+    for id, born in births {
+      rows.add(
+        "{year}-{id},{year}-01-01,intake,cat,{born}\n{year}-{id},{adopted}-01-09,adoption,,\n"
+      )
+    }
+  }
+
+  question = Question {
+    as_of,
+    long_term: 5,
+    from: Date.parse("1990-01-01"),
+    split: Date.parse("2025-01-01"),
+  }
+
+  picture = draw(Findings(shelter.guests(records.parse(rows), as_of), question), none)
+  expect found(picture, "curve").size == 9
+  expect found(picture, "changes").count(cell => cell == "+100 points") == 16
+  expect_no_overlap(picture)
+}
+
+test "no text overlaps, whichever groups there are" (drawn: Drawn) {
+  expect_no_overlap(draw(drawn.each_sample().findings(), none))
 }
