@@ -18,7 +18,7 @@ fn period_of(start: Date, split: Date?) -> Period? {
   if start < (try split) { :before } else { :since }
 }
 
-pub spec fn is_period_of(period: Period?, start: Date, split: Date?) -> Bool {
+spec fn is_period_of(period: Period?, start: Date, split: Date?) -> Bool {
   match period {
     none => split is none
     some(:before) => split is some(date) and start < date
@@ -87,13 +87,13 @@ pub fn lines_after(animals: [Animal], as_of: Date) -> List<Int> {
 }
 
 // All of a guest that decides where it's counted, and how.
-spec data Entry { id: Text, species: Text, age: Age, span: Span }
+pub spec data Entry { id: Text, species: Text, age: Age, span: Span }
 
-spec fn Guest.entry(self) -> Entry {
+pub spec fn Guest.entry(self) -> Entry {
   Entry { id: @id, species: @species, age: @age, span: @stay.span() }
 }
 
-spec fn entries_of(animal: Animal, as_of: Date) -> [Entry] {
+pub spec fn entries_of(animal: Animal, as_of: Date) -> [Entry] {
   stays.on_record(animal.events, as_of).map(span => {
     Entry {
       id: animal.id,
@@ -159,7 +159,7 @@ fn Group.new(species: Str, age: Age, period: Period?, alike: [Guest]) -> Group {
   Group { species, age, period, guests: alike, curve: Curve(alike.map(guest => guest.stay)) }
 }
 
-spec fn Group.is_for(self, entry: Entry, split: Date?) -> Bool {
+pub spec fn Group.is_for(self, entry: Entry, split: Date?) -> Bool {
   @species == entry.species and @age == entry.age and is_period_of(@period, entry.span.start, split)
 }
 
@@ -233,73 +233,4 @@ pub fn groups(all: [Guest], split: Date? = none) -> List<Group> {
   proof permutation_has_same_items(found, unsorted)
   proof permutation_distinct(found, unsorted, group => (group.species, group.age, group.period))
   found
-}
-
-// The stays that the records describe for this group's species, age and period.
-spec fn Group.on_record(self, animals: [Animal], as_of: Date, split: Date?) -> [Span] {
-  animals
-    .flat_map(animal => entries_of(animal, as_of))
-    .filter(entry => @is_for(entry, split))
-    .map(entry => entry.span)
-}
-
-// Each group's counts match the records on every day. This spans `guests`, `groups` and the curve.
-pub proof fn counts_match_the_records(
-  animals: [Animal],
-  as_of: Date,
-  split: Date?,
-  at: Size,
-  day: Size,
-) {
-  require guests(animals, as_of) returns all
-    and groups(all, split) returns _
-    and at < groups(all, split).size
-
-  spec group = groups(guests(animals, as_of), split)[at]
-  spec recorded = group.on_record(animals, as_of, split)
-  claim group.curve.is_of(recorded)
-  claim every stay in recorded { stay.is_as_of(as_of) }
-  claim group.curve.remaining(day) == recorded.count(span => span.days >= day)
-
-  spans_in_group(guests(animals, as_of), group, split)
-}
-
-// While any of a group is waiting, it has no figure for a day that none of its stays could have
-// reached by `as_of`. `Plot.steps` only draws on the days that a curve reaches.
-pub proof fn no_figure_outruns_the_records(
-  animals: [Animal],
-  as_of: Date,
-  split: Date?,
-  at: Size,
-  outcome: Outcome,
-  waited: Size,
-  day: Size,
-) {
-  require guests(animals, as_of) returns all
-    and groups(all, split) returns _
-    and at < groups(all, split).size
-
-  spec group = groups(guests(animals, as_of), split)[at]
-  spec recorded = group.on_record(animals, as_of, split)
-
-  require recorded.any(stay => stay.outcome is none), waited < group.curve.days.size
-  require every stay in recorded { days_between(stay.start, as_of) < day }
-
-  claim waited < day and not group.curve.reaches(day)
-  claim group.curve.share(outcome, day) is none
-  claim group.curve.share_ahead(waited, day - waited) is none
-  claim if group.curve.median() is some(median) { median < day }
-  claim if group.curve.median_ahead(waited) is some(more) { waited + more < day }
-
-  counts_match_the_records(animals, as_of, split, at, day)
-  longest = recorded.max_by(stay => stay.days) else return
-  curve.reach_follows_the_stays(group.curve, recorded, longest, as_of, day)
-}
-
-proof fn spans_in_group(all: [Guest], group: Group, split: Date?) {
-  claim all.filter(guest => group.is_for(guest.entry(), split)).map(guest => guest.stay.span())
-    == all
-      .map(guest => guest.entry())
-      .filter(entry => group.is_for(entry, split))
-      .map(entry => entry.span)
 }
