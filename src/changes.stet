@@ -14,6 +14,16 @@ pub data Change {
 }
 
 fn Change.new(before: Group, since: Group) -> Change {
+  claim result.points.size == 4 and every at, day in [30, 90, 180, 365] {
+    leads_to(
+      in_percent(before.curve.share(:adopted, day)),
+      result.points[at],
+      in_percent(since.curve.share(:adopted, day)),
+    )
+  }
+
+  claim leads_to(before.curve.median(), result.median_days, since.curve.median())
+
   Change {
     species: since.species,
     age: since.age,
@@ -24,6 +34,14 @@ fn Change.new(before: Group, since: Group) -> Change {
     fewest_stays: min(before.guests.size, since.guests.size),
   }
 }
+
+// There's a change just when there are both figures, and adding it to the first gives the second.
+spec fn leads_to(before: Int?, change: Int?, since: Int?) -> Bool {
+  (some(first), some(second)) = (before, since) else return change is none
+  change is some(amount) and first + amount == second
+}
+
+spec fn in_percent(share: Share?) -> Int? { (try share) / 100 }
 
 // Each share is rounded first, so that a reader who subtracts the printed figures gets the same.
 fn points_between(before: Share?, since: Share?) -> Int? {
