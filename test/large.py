@@ -1,6 +1,7 @@
 #!/usr/bin/env python3
 """Runs the built program on 100,000 animals, and checks the chart's counts and medians, and each
-day's shares, against the stays that the records were made from."""
+day's shares, against the stays that the records were made from. It does that with and without
+--from and --split."""
 import csv
 import os
 import random
@@ -8,19 +9,20 @@ import subprocess
 from collections import Counter, defaultdict
 from datetime import date, timedelta
 from fractions import Fraction
+from itertools import product
 from xml.etree import ElementTree
 
 AS_OF = date(2025, 12, 31)
+FROM, SPLIT = date(2018, 1, 1), date(2023, 1, 1)
 SPECIES = ["cat", "dog"]
 DAYS_OLD = {"under 1 year": 100, "1 to 7 years": 1000, "8 years and up": 4000}
 OUTCOMES = {"adoption": "adopted", "return": "returned", "transfer": "transferred", "death": "died"}
 
 
 def make_records():
-    """Writes in.csv, and returns how many stays of each group have each length and last event."""
+    """Writes in.csv, and returns each stay's species, age, start, and length with its last event."""
     rng = random.Random(1)
-    groups = defaultdict(Counter)
-    rows = []
+    stays, rows = [], []
     for animal in range(100_000):
         species, age = rng.choice(SPECIES), rng.choice(list(DAYS_OLD))
         seen, length = rng.randrange(3650), int(rng.expovariate(1 / 150))
@@ -30,13 +32,13 @@ def make_records():
         born = start - timedelta(DAYS_OLD[age])
         for day, event in [(0, "intake"), (rng.randint(0, length), "move"), (length, ending)]:
             rows.append((animal, start + timedelta(day), event, species, born))
-        groups[species, age][(length, ending) if length <= seen else (seen, None)] += 1
+        stays.append((species, age, start, (length, ending) if length <= seen else (seen, None)))
 
     with open("in.csv", "w", newline="") as file:
         writer = csv.writer(file)
         writer.writerow(["animal", "date", "event", "species", "born"])
         writer.writerows(sorted(rows, key=lambda row: row[1], reverse=True))
-    return groups
+    return stays
 
 
 def remaining(stays, day):
@@ -52,31 +54,43 @@ def shares_by_day(stays):
     return days
 
 
-groups = make_records()
-options = ["--chart", "out.svg", "--daily", "out.csv", "--as-of", str(AS_OF)]
-subprocess.run([os.environ["PROGRAM"], "in.csv", *options], check=True, stdout=subprocess.DEVNULL)
+def check(groups, columns, *options):
+    """`groups` counts each length and last event, for each group in order. Its keys are the group's
+    cells in these columns of the sheet."""
+    outputs = ["--chart", "out.svg", "--daily", "out.csv"]
+    command = [os.environ["PROGRAM"], "in.csv", "--as-of", str(AS_OF), *outputs, *options]
+    subprocess.run(command, check=True, stdout=subprocess.DEVNULL)
 
-texts = defaultdict(list)
-for element in ElementTree.parse("out.svg").iter("{http://www.w3.org/2000/svg}text"):
-    texts[element.get("class").split()[0]].append((element.text or "").replace(",", ""))
-with open("out.csv", encoding="utf-8-sig", newline="") as file:
-    sheet = {(row["species"], row["age"], int(row["day"])): row for row in csv.DictReader(file)}
+    texts = defaultdict(list)
+    for element in ElementTree.parse("out.svg").iter("{http://www.w3.org/2000/svg}text"):
+        texts[element.get("class").split()[0]].append((element.text or "").replace(",", ""))
+    with open("out.csv", encoding="utf-8-sig", newline="") as file:
+        sheet = {(*map(row.get, columns), int(row["day"])): row for row in csv.DictReader(file)}
 
-ticks = sorted({int(day) for day in texts["day"]})
-counts, medians = [], []
-for species in SPECIES:
-    for age in DAYS_OLD:
-        stays = groups[species, age]
+    ticks = sorted({int(day) for day in texts["day"]})
+    counts, medians = [], []
+    for group, stays in groups.items():
         counts += [str(remaining(stays, day)) for day in ticks]
         curve = shares_by_day(stays)
         reached = [day for day, shares in enumerate(curve) if 2 * shares["adoption"] >= 1]
         medians.append("Median wait: " + (f"{reached[0]} days" if reached else "not reached"))
         for day, shares in enumerate(curve):
-            row = sheet.pop((species, age, day))
+            row = sheet.pop((*group, day))
             for event, outcome in OUTCOMES.items():
                 rounded_off = shares[event] - Fraction(row["share_" + outcome])
                 assert 0 <= rounded_off < Fraction(1, 10_000), row
 
-assert not sheet, "the sheet has days that no stay reached"
-assert ticks and texts["count"] == counts, (texts["count"], counts)
-assert texts["wait"] == medians, (texts["wait"], medians)
+    assert not sheet, "the sheet has days that no stay reached"
+    assert ticks and texts["count"] == counts, (texts["count"], counts)
+    assert texts["wait"] == medians, (texts["wait"], medians)
+
+
+whole = {group: Counter() for group in product(SPECIES, DAYS_OLD)}
+by_period = {group: Counter() for group in product(SPECIES, DAYS_OLD, ["before", "since"])}
+for species, age, start, end in make_records():
+    whole[species, age][end] += 1
+    if start >= FROM:
+        by_period[species, age, "before" if start < SPLIT else "since"][end] += 1
+
+check(whole, ["species", "age"])
+check(by_period, ["species", "age", "period"], "--from", str(FROM), "--split", str(SPLIT))
