@@ -20,11 +20,39 @@ with each outcome. Below those are the long-term residents, with the wait ahead 
 | `--daily FILE` | Saves each day's counts and shares, as CSV. |
 | `--as-of DATE` | Counts up to this date, and not the latest one in the records. |
 | `--long-term DAYS` | Lists the animals that have waited this long, and not 90 days. |
+| `--from DATE` | Leaves out the stays that began before this date. |
+| `--split DATE` | Compares the stays that began before this date with those since. |
 
 To print the chart or the CSV, name `/dev/stdout`. The summary then goes to standard error.
 
 It exits with 1 if the records are wrong, naming the lines, and with 2 for a bad option or a file
 that it can't read or save.
+
+## Comparing this year with last
+Give `--from` the first day of last year, and `--split` the first day of this one. For 2026:
+
+```sh
+tmp/main examples/shelter.csv --from 2025-01-01 --split 2026-01-01 --chart tmp/chart.svg
+```
+
+Each species and age then has a group for each period: `before`, which is dashed in the chart, and
+`since`, which includes the date itself. The daily CSV gains a `period` column. Only a stay's first
+day decides where it goes, and it's followed to its end, so don't delete old rows.
+
+The summary and the chart also give the changes. Here, adult dogs' median wait rose from 39 days to
+85:
+
+```text
+Change since 2026-01-01
+Species  Age              by day 30   by day 90  by day 180  by day 365  Median wait      Based on
+dog      1 to 7 years     -7 points  -25 points  -20 points           -     +46 days      28 stays
+```
+
+A change is `since` minus `before`, as they're printed. It's a dash if either is a dash or "not
+reached". "Based on" is the smaller group's number of stays.
+
+Either option works alone. The long-term residents and their figures always come from all stays. It's
+a bad option if `--from` keeps no stay, or if `--split` leaves a period with none.
 
 ## The records
 Give it a CSV file, or `-` for standard input, with a row for each event.
@@ -80,7 +108,11 @@ Proved:
   their homes.
 - **Contradictions.** An animal's events up to that date are refused just when one can't follow
   those before it, such as a second intake while it's in care. Then no stays are counted at all.
-- **Groups.** Each stay is in exactly one group, that of its species and its age on arrival.
+- **Groups.** A stay that began before `--from` is counted as left out. Each other stay is in exactly
+  one group, with its length and outcome unchanged. That's the group of its species, its age on
+  arrival and, with `--split`, the period of its first day.
+- **Empty choices.** The options are found to be bad just when no stay is kept, or a period has none.
+  That the command then stops, with nothing saved, is only tested.
 - **Counts.** On each day, a group's counts of animals remaining, and of those leaving each way,
   match the events. A waiting animal is never counted as leaving.
 - **Shares.** Each day's shares follow from those counts exactly, and add up to everyone before
@@ -92,7 +124,11 @@ Proved:
   stepped line goes beyond that. So while any of a group is waiting, none goes past its span. That
   a line is drawn all the way to the end, and that the bands stop with it, is only tested.
 - **Residents.** Each animal that's still waiting, and has reached the long-term limit, is listed
-  once, and no other is. Its figures come from its own group's curve.
+  once, and no other is. Its figures come from the curve of all the stays of its species and age,
+  whatever `--from` and `--split` are.
+- **Changes.** A change between two groups is the difference of their whole percentages, or of their
+  medians, and is missing just when either of those is. Pairing each `before` group with its `since`,
+  and "Based on", are only tested.
 
 Checked on every run: that the exact arithmetic leaves no remainder, and that each share is from 0
 to 1.
@@ -104,6 +140,8 @@ Only tested:
 - The totals of stays and outcomes in the summary and the headings, and the CSV's `waiting` column.
 - Writing the figures into the summary, the chart and the CSV. Tests make up shelters with several
   species, ages and repeat stays, and read back the counts under the axis, with and without `--days`,
-  and the curves, bands, medians and tables.
+  and the curves, bands, medians and tables. Each shelter is tried with and without `--from` and
+  `--split`.
+- That no text in the chart overlaps, by an estimate of each label's width.
 
 The shares are also compared with two separate models, one of them on 100,000 animals.
