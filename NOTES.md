@@ -1,10 +1,14 @@
 # Notes
 
 ## Open questions about the spec
-None.
+- The ticket for `placement` doesn't say what one means for an animal that's already in care. By
+  rule 1, it's taken as a move. So if a roster leaves out an adoption between two placements, they
+  count as one long stay.
+- Should an intake be allowed just after the placement that began a stay? For now it's refused, like
+  any intake of an animal in care, even on the same day.
 
 ## Rules that must always hold
-1. Changing foster homes never restarts a stay.
+1. Changing foster homes never restarts a stay, whether it's written as a move or a placement.
 2. An animal that's still waiting is never counted as an outcome, and its days so far always count.
 3. An animal that left for another reason is never counted as adopted, or as still having a chance.
 4. The counts under the axis match the records exactly.
@@ -21,6 +25,8 @@ None.
 12. `--from` and `--split` never change who's listed as a resident, or a resident's figures.
 13. Without `--from` and `--split`, nothing of theirs is in a summary, a chart or a CSV, not even
     an unused style.
+14. A placement with no home is always refused, by its line, even if it's after the as-of date.
+15. Accepting placements changes no summary, chart or CSV of records that have none.
 
 ## Other rules
 - Both kinds of return are accepted. A return of an animal in care, to its owner or the shelter,
@@ -36,7 +42,12 @@ None.
   Events after that date are left out, with a warning, though their rows may still give a species,
   a birth date or a name. The date can't be later than today.
 - One animal's rows for one day happen in the file's order, even in a newest-first file.
-- An intake after an adoption, a return or a transfer starts a new stay. Nothing follows a death.
+- An intake or a placement starts a new stay once an adoption, a return or a transfer has ended the
+  last. Nothing follows a death.
+- A placement after an adopter's return continues the stay that the return began. One that names the
+  home that the animal is already in changes nothing.
+- A row with several faults is reported once. A placement's missing home comes after a fault in the
+  row's width, id or date, and before one in the animal's details.
 - Only the first of an animal's events that can't follow the earlier ones is reported. Events after
   the as-of date aren't checked for that.
 - An animal that was born on February 29 has its birthday on March 1 in other years.
