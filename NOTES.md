@@ -6,6 +6,8 @@
   count as one long stay.
 - Should an intake be allowed just after the placement that began a stay? For now it's refused, like
   any intake of an animal in care, even on the same day.
+- Should a placement after a death name its animal? The ticket's case has "line 4: this placement
+  on…", so it doesn't. Every other contradiction does, as in "line 4: C1: this move on…".
 
 ## Rules that must always hold
 1. Changing foster homes never restarts a stay, whether it's written as a move or a placement.

@@ -727,3 +727,141 @@ test "the summary says when there's no change to show" with scenarios {
     }
   })
 }
+
+// Runs the command on a file that has its own header.
+fn expect_summary(file: Str, args: Str, stdout: Str) {
+  with_records("", () => {
+    scenarios.write_file("in.csv", file)
+    expect run_command("in.csv {args}") == CommandResult { stdout }
+  })
+}
+
+test "a placement needs no intake before it" with scenarios {
+  file = """
+    animal,date,event,species,home
+    C1,2026-01-05,placement,cat,Lee
+    C1,2026-02-04,adoption,,
+    """
+  printed = """
+    1 stay as of 2026-02-04
+
+    Species  Age          Stays  adopted  returned  transferred  died  still waiting
+    cat      age unknown      1        1         0            0     0              0
+
+    Chance of adoption
+    Species  Age          by day 30  by day 90  by day 180  by day 365  Median wait
+    cat      age unknown       100%       100%        100%        100%      30 days
+
+    0 animals have been waiting for 90 days or more
+
+    """
+  expect_summary(file, "", printed)
+}
+
+test "one file can have intakes and placements, in any case" with scenarios {
+  file = """
+    animal,date,event,species,born,home
+    D1,2026-01-01,Placement,dog,2022-03-01,Kim
+    D2,2026-01-01,intake,dog,2021-06-15,
+    D3,2026-03-01,PLACEMENT,dog,2023-01-10,Ortiz
+    D2,2026-01-21,transfer,,,
+    D1,2026-05-01,adoption,,,
+    """
+  printed = """
+    3 stays as of 2026-06-09
+
+    Species  Age           Stays  adopted  returned  transferred  died  still waiting
+    dog      1 to 7 years      3        1         0            1     0              1
+
+    Chance of adoption
+    Species  Age           by day 30  by day 90  by day 180  by day 365  Median wait
+    dog      1 to 7 years         0%         0%           -           -     120 days
+
+    1 animal has been waiting for 90 days or more
+    Chances of adoption come from the longer stays of the same species and age.
+    Animal  Species  Age           Home     Waited  Next 30 days  Next 90 days  Median ahead     Based on
+    D3      dog      1 to 7 years  Ortiz  100 days          100%             -       20 days  only 1 stay
+
+    """
+  expect_summary(file, "--as-of 2026-06-09", printed)
+}
+
+test "an animal that has left can be placed again, at its new age" with scenarios {
+  file = """
+    animal,date,event,species,born,home
+    C1,2025-01-01,placement,cat,2024-06-01,Lee
+    C1,2025-01-11,adoption,,,
+    C1,2025-06-01,placement,,,Kim
+    C2,2025-02-01,placement,cat,2020-01-01,Ng
+    C2,2025-02-21,return,,,
+    C2,2025-03-01,placement,,,Ng
+    C2,2025-03-31,transfer,,,
+    C2,2025-05-01,placement,,,Lee
+    C2,2025-06-10,adoption,,,
+    """
+  printed = """
+    5 stays as of 2025-09-01
+
+    Species  Age           Stays  adopted  returned  transferred  died  still waiting
+    cat      under 1 year      1        1         0            0     0              0
+    cat      1 to 7 years      4        1         1            1     0              1
+
+    Chance of adoption
+    Species  Age           by day 30  by day 90  by day 180  by day 365  Median wait
+    cat      under 1 year       100%       100%        100%        100%      10 days
+    cat      1 to 7 years         0%        25%           -           -  not reached
+
+    1 animal has been waiting for 90 days or more
+    Chances of adoption come from the longer stays of the same species and age.
+    Animal  Species  Age           Home   Waited  Next 30 days  Next 90 days  Median ahead  Based on
+    C1      cat      1 to 7 years  Kim   92 days             -             -   not reached  no stays
+
+    """
+  expect_summary(file, "--as-of 2025-09-01", printed)
+}
+
+test "--from and --split go by the date of the placement that began a stay" with scenarios {
+  file = """
+    animal,date,event,species,born,home
+    D1,2024-12-31,placement,dog,,Lee
+    D1,2025-01-20,adoption,,,
+    D2,2025-12-31,placement,dog,,Kim
+    D2,2026-02-09,adoption,,,
+    D3,2026-01-01,placement,dog,,Ng
+    D3,2026-01-26,adoption,,,
+    """
+  printed = """
+    2 stays as of 2026-02-09
+    Left out: 1 stay that began before 2025-01-01, 0 still waiting
+    Split at 2026-01-01, by the day each stay began
+
+    Species  Age          Period  Stays  adopted  returned  transferred  died  still waiting
+    dog      age unknown  before      1        1         0            0     0              0
+    dog      age unknown  since       1        1         0            0     0              0
+
+    Chance of adoption
+    Species  Age          Period  by day 30  by day 90  by day 180  by day 365  Median wait
+    dog      age unknown  before         0%       100%        100%        100%      40 days
+    dog      age unknown  since        100%       100%        100%        100%      25 days
+
+    Change since 2026-01-01
+    Species  Age            by day 30  by day 90  by day 180  by day 365  Median wait     Based on
+    dog      age unknown  +100 points       same        same        same     -15 days  only 1 stay
+
+    0 animals have been waiting for 90 days or more
+
+    """
+  expect_summary(file, "--from 2025-01-01 --split 2026-01-01", printed)
+}
+
+test "no placement follows a death" with scenarios {
+  rows = """
+    C1,2026-01-05,placement,cat,,,Lee
+    C1,2026-01-20,death,,,,
+    C1,2026-02-01,placement,,,,Kim
+    """
+  expect_refusal(
+    rows,
+    "line 4: this placement on 2026-02-01 can't be right, as the animal already left on 2026-01-20 (died)",
+  )
+}

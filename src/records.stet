@@ -10,6 +10,7 @@ pub table Kind | word: Str {
   returning    | "return"
   transfer     | "transfer"
   death        | "death"
+  placement    | "placement"
 }
 
 // `home` is empty if the row names none.

@@ -55,7 +55,7 @@ test "every bad row is reported" {
     == [
       "3: the animal's id is missing",
       `4: "2025-02-30" under "date" isn't a date such as 2025-03-31`,
-      `5: the event "sold" isn't one of intake, move, adoption, return, transfer, death`,
+      `5: the event "sold" isn't one of intake, move, adoption, return, transfer, death, placement`,
       "6: A's species is dog here, but cat in a row above",
       "7: A was born on 2021-01-01 here, but on 2020-01-01 in a row above",
       `8: "last May" under "born" isn't a date such as 2025-03-31`,

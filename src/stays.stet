@@ -16,11 +16,11 @@ pub data Stay { start: Date, days: Size, outcome: Outcome?, home: Text = "" }
 
 // What an event means for an animal that's in care.
 table outcome_of(kind: Kind) -> Outcome? {
-  :intake or :move => none
-  :adoption        => :adopted
-  :returning       => :returned
-  :transfer        => :transferred
-  :death           => :died
+  :intake or :move or :placement => none
+  :adoption                      => :adopted
+  :returning                     => :returned
+  :transfer                      => :transferred
+  :death                         => :died
 }
 
 fn is_in_care(stays: [Stay]) -> Bool { stays.last() is some(stay) and stay.outcome is none }
@@ -29,6 +29,7 @@ fn is_in_care(stays: [Stay]) -> Bool { stays.last() is some(stay) and stay.outco
 table is_arrival(kind: Kind, last_outcome: Outcome?) -> Bool {
   _          | some(:died)    => false
   :intake    | _              => true
+  :placement | _              => true
   :returning | some(:adopted) => true
   _          | _              => false
 }
@@ -36,11 +37,11 @@ table is_arrival(kind: Kind, last_outcome: Outcome?) -> Bool {
 // Returns the stays as they stood at the end of the day `as_of`. Fails with the first event that
 // contradicts the ones before it.
 pub fn join(events: [Event], as_of: Date) -> List<Stay> {
-  // A stay only starts on the day of an intake or a return.
+  // A stay only starts on the day of an intake, a return or a placement.
   claim if succeeds {
     every stay in result {
       any event in events {
-        event.date == stay.start and event.kind is :intake | :returning
+        event.date == stay.start and event.kind is :intake | :returning | :placement
       }
     }
   }
@@ -107,9 +108,13 @@ pub spec fn Span.is_as_of(self, as_of: Date) -> Bool {
   0 <= @days <= elapsed and (@outcome is not none or @days == elapsed)
 }
 
-// An animal's comings and goings up to `as_of`. A move is neither.
+// An animal's comings and goings up to `as_of`. A move is neither, and nor is a placement of an
+// animal that has come and not yet gone.
 spec fn turns(events: [Event], as_of: Date) -> [Event] {
-  events.filter(event => event.kind != :move).filter(event => days_between(event.date, as_of) >= 0)
+  latest = events.last() else return []
+  earlier = turns(events[..events.size - 1], as_of)
+  changes_home = latest.kind == :move or (latest.kind == :placement and earlier.size % 2 == 1)
+  if changes_home or days_between(latest.date, as_of) < 0 { earlier } else { earlier + [latest] }
 }
 
 // The stays that the records describe. An animal comes and goes by turns, so each pair of turns is
@@ -129,7 +134,7 @@ spec fn span_from(all: [Event], at: Int, as_of: Date) -> Span {
     :returning => :returned
     :transfer => :transferred
     :death => :died
-    :intake | :move => none
+    :intake | :move | :placement => none
   }
 
   Span { start, days: days_between(start, going.date), outcome }
@@ -146,8 +151,8 @@ spec fn can_follow(earlier: [Event], event: Event, as_of: Date) -> Bool {
   if all.size % 2 == 1 { return event.kind != :intake }
   match all.last()?.kind {
     some(:death) => false
-    some(:adoption) => event.kind is :intake | :returning
-    else => event.kind == :intake
+    some(:adoption) => event.kind is :intake | :placement | :returning
+    else => event.kind is :intake | :placement
   }
 }
 
@@ -171,6 +176,14 @@ fn apply(edit stays: List<Stay>, event: Event, as_of: Date) {
   claim if event.kind == :move {
     succeeds == is_in_care(old stays)
       and stays.size == old stays.size
+      and every i in 0..stays.size { stays[i] == Stay { ..(old stays)[i], home: stays[i].home } }
+  }
+
+  // For an animal in care, a placement is a move to the home that it names.
+  claim if event.kind == :placement and is_in_care(old stays) {
+    succeeds
+      and stays.size == old stays.size
+      and stays[stays.size - 1].home == event.home
       and every i in 0..stays.size { stays[i] == Stay { ..(old stays)[i], home: stays[i].home } }
   }
 

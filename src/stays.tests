@@ -35,6 +35,28 @@ test "an animal that comes back starts a new stay" {
     == ["1+2 transferred h1", "10+2 returned h10"]
 }
 
+test "a placement starts a stay for an animal that isn't in care" {
+  expect joined([(1, :placement), (31, :adoption)]) == ["1+30 adopted h1"]
+
+  leaving = each(Kind.adoption, Kind.returning, Kind.transfer)
+  expect joined([(1, :intake), (3, leaving), (10, :placement)])[1..] == ["10+90 waiting h10"]
+}
+
+test "a placement only changes the home of an animal in care" {
+  arrival = each(Kind.intake, Kind.placement)
+  expect joined([(1, arrival), (1, :placement)]) == ["1+99 waiting h1"]
+  expect joined([(1, arrival), (5, :move), (9, :placement), (31, :adoption)]) == ["1+30 adopted h9"]
+  expect joined([(1, arrival), (100, :placement), (101, :placement)]) == ["1+99 waiting h100"]
+  expect joined([(1, arrival), (3, :adoption), (10, :returning), (12, :placement)])
+    == ["1+2 adopted h1", "10+90 waiting h12"]
+}
+
+test "a placed animal is in care, so a return ends its stay and an intake is refused" {
+  expect joined([(1, :placement), (3, :adoption), (10, :placement), (12, :returning)])
+    == ["1+2 adopted h1", "10+2 returned h10"]
+  expect refusal([(1, :placement), (each(1, 2), :intake)]).contains("in care since 1970-01-02")
+}
+
 test "what happens after the as-of date hasn't happened yet" {
   expect joined([(1, :intake), (100, :adoption)]) == ["1+99 adopted h1"]
   expect joined([(1, :intake), (101, :adoption)]) == ["1+99 waiting h1"]
