@@ -865,3 +865,15 @@ test "no placement follows a death" with scenarios {
     "line 4: this placement on 2026-02-01 can't be right, as the animal already left on 2026-01-20 (died)",
   )
 }
+
+test "a placement needs a home, even after the as-of date" with scenarios {
+  rows = "C1,2026-01-05,placement,cat,,,Lee\nC2,2026-03-01,placement,cat,,, \n"
+  expect_refusal(rows, "line 3: a placement needs a home", "--as-of 2026-02-01")
+}
+
+test "a placement is refused if there's no home column" with scenarios {
+  with_records("", () => {
+    expect run_command("-", input: "animal,date,event,species\nC1,2026-01-05,placement,cat\n")
+      == CommandResult { exit_code: 1, stderr: "how-long: line 2: a placement needs a home\n" }
+  })
+}

@@ -70,6 +70,11 @@ pub fn parse(text: Str) -> List<Animal> {
     every animal in result { has_no_early_date(animal) }
   }
 
+  // No stay is begun or moved by a placement that names no home.
+  claim if succeeds {
+    every animal in result { has_home_for_each_placement(animal) }
+  }
+
   var problems = List<Problem>()
   var animals = read_rows(text, edit problems) catch csv.ParseError(e) {
     problems.push(Problem { line: e.line, message: "{e.kind.message()}" })
@@ -94,10 +99,16 @@ spec fn has_no_early_date(animal: Animal) -> Bool {
   every event in animal.events { event.date.year >= 1980 }
 }
 
+spec fn has_home_for_each_placement(animal: Animal) -> Bool {
+  every event in animal.events { event.kind != :placement or event.home.size > 0 }
+}
+
 fn read_rows(text: Str, edit problems: List<Problem>) -> List<Animal> {
   claim if succeeds {
     every animal in result {
-      is_in_date_order(animal.events) and has_no_early_date(animal)
+      is_in_date_order(animal.events)
+        and has_no_early_date(animal)
+        and has_home_for_each_placement(animal)
     }
   }
 
@@ -111,6 +122,7 @@ fn read_rows(text: Str, edit problems: List<Problem>) -> List<Animal> {
   var animals = Map<Text, Animal>(), spellings = Spellings {}
   while next_filled_row(edit reader) {
     invariant every _, animal in animals { has_no_early_date(animal) }
+    invariant every _, animal in animals { has_home_for_each_placement(animal) }
 
     row = Row { line: reader.line, names, cells: reader.row }
     add_row(edit animals, edit spellings, row) catch Problem(problem) { problems.push(problem) }
@@ -119,6 +131,7 @@ fn read_rows(text: Str, edit problems: List<Problem>) -> List<Animal> {
   // The sort is stable, since only the file says which of one day's events came first.
   for _, edit animal in animals {
     invariant every _, other in animals { has_no_early_date(other) }
+    invariant every _, other in animals { has_home_for_each_placement(other) }
 
     animal.events.sort_by(event => event.date)
   }
@@ -158,6 +171,10 @@ fn add_row(edit animals: Map<Text, Animal>, edit spellings: Spellings, row: Row)
     date: date_cell(row, :date),
     kind: kind_cell(row),
     home: cell(row, "home"),
+  }
+
+  if event.kind == :placement and event.home.is_empty() {
+    fail Problem { line: row.line, message: "a placement needs a home" }
   }
 
   edit animal = animals.get_or_insert(id, Animal { id })

@@ -77,9 +77,10 @@ test "just the rows with too early a date are refused, each by its line" (
   for at, (kind, event, birth) in rows {
     date = date_from(1980, event)
     born = birth.map(offset => date_from(1910, offset)) else ""
+    home = if kind == :placement { "Lee" } else { "" }
 
     // Rows with the same birth date, or with none, are one animal's.
-    text.add("A{born},{date},{kind.word},cat,{born},,\n")
+    text.add("A{born},{date},{kind.word},cat,{born},,{home}\n")
     if event < 0 {
       expected.push("{at + 2}: \"{date}\" under \"date\" is before 1980-01-01")
     } else if birth is some(offset) and offset < 0 {
@@ -88,6 +89,28 @@ test "just the rows with too early a date are refused, each by its line" (
   }
 
   expect problems_in(text).map(problem => "{problem.cut(',').0}") == expected
+}
+
+test "just the placements with no home are refused, each by its line" (rows: List<(Kind, Bool)>) {
+  column = each("home", "notes")
+  blank = each("", " \t", `""`, "\u{a0}")
+  var text = "animal,date,event,species,{column}\n", expected = List<Text>()
+  for at, (kind, is_filled) in rows {
+    text.add("A,2025-01-01,{kind.word},cat,{if is_filled { "Lee" } else { blank }}\n")
+    if kind == :placement and not (is_filled and column == "home") {
+      expected.push("{at + 2}: a placement needs a home")
+    }
+  }
+
+  expect problems_in(text) == expected
+}
+
+test "a placement with no home and another fault is reported once" {
+  expect problems_in(header + "A,1979-12-31,placement,cat,,,\nB,2025-01-01,placement,cat,May,,")
+    == [
+      `2: "1979-12-31" under "date" is before 1980-01-01, the earliest allowed`,
+      "3: a placement needs a home",
+    ]
 }
 
 test "an animal needs a species, and can't arrive before it's born" {
