@@ -31,10 +31,19 @@ pub type AsOf = Int where 0 <= it <= 150
 pub type Birthday = first(Days) | eighth(Days)
 
 // A visit that has no outcome, or ends in a death, is the animal's last. After an adoption,
-// `is_return` begins a visit with a return, and not an intake.
-pub data Visit { days_away: Days, moves: Moves, days: Days, outcome: Outcome?, is_return: Bool }
+// `is_return` begins a visit with a return, and not an intake or a placement.
+pub data Visit {
+  days_away: Days,
+  moves: Moves,
+  days: Days,
+  outcome: Outcome?,
+  is_return: Bool,
+  is_placement: Bool,
+}
+
+pub data Move { after: Days, is_placement: Bool }
 pub type Visits = List<Visit> where it.size <= 4
-pub type Moves = List<Days> where it.size <= 2
+pub type Moves = List<Move> where it.size <= 2
 
 pub type RowOrder = by_animal | oldest_first | newest_first
 
@@ -106,18 +115,22 @@ fn Story.timeline(self) -> List<(Int, Visit)> {
   begun
 }
 
-// Returns the days on which a visit reaches each of its homes.
-fn Visit.placements(self, start: Int) -> List<Int> {
-  [start] + @moves.sorted().map(after => start + min(after, @days))
+// Returns each of a visit's moves with its day, in order.
+fn Visit.dated_moves(self, start: Int) -> List<(Int, Move)> {
+  @moves.sorted_by(move => move.after).map(move => (start + min(move.after, @days), move))
 }
 
 // Returns each row with its day. A home is named for the day that the animal reached it.
 fn Story.rows(self, id: Int) -> List<(Int, Text)> {
   var events = List<(Int, Text)>(), was_adopted = false
   for (start, visit) in @timeline() {
-    arrival = if was_adopted and visit.is_return { "return" } else { "intake" }
+    usual: Str = if visit.is_placement { "placement" } else { "intake" }
+    arrival = if was_adopted and visit.is_return { "return" } else { usual }
     events.push((start, "{arrival},{@species.name},{@born()},h{start}"))
-    for day in visit.placements(start)[1..] { events.push((day, "move,,,h{day}")) }
+    for (day, move) in visit.dated_moves(start) {
+      events.push((day, "{if move.is_placement { "placement" } else { "move" }},,,h{day}"))
+    }
+
     if visit.outcome is some(end) { events.push((start + visit.days, "{event_word(end)},,,")) }
     was_adopted = visit.outcome == :adopted
   }
@@ -150,7 +163,7 @@ fn Story.guests(self, id: Int, as_of: Int) -> List<Guest> {
   @timeline().filter(((start, _)) => start <= as_of).map(((start, visit)) => {
     outcome = if start + visit.days <= as_of { visit.outcome } else { none }
     days: Int = if outcome is none { as_of - start } else { visit.days }
-    placed = visit.placements(start).last_where(day => day <= as_of) else panic("it has begun")
+    placed = visit.dated_moves(start).map(it => it.0).last_where(day => day <= as_of) else start
     stay = Stay { start: date_of(start), days, outcome, home: "h{placed}" }
     Guest { id: "{id}", name: "", species: @species.name, age: @age_on(start), stay }
   })

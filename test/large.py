@@ -1,7 +1,7 @@
 #!/usr/bin/env python3
 """Runs the built program on 100,000 animals, and checks the chart's counts and medians, and each
 day's shares, against the stays that the records were made from. It does that with and without
---from and --split."""
+--from and --split, and for a roster that has a placement for each intake and move."""
 import csv
 import os
 import random
@@ -14,13 +14,14 @@ from xml.etree import ElementTree
 
 AS_OF = date(2025, 12, 31)
 FROM, SPLIT = date(2018, 1, 1), date(2023, 1, 1)
+HEADER = ["animal", "date", "event", "species", "born"]
 SPECIES = ["cat", "dog"]
 DAYS_OLD = {"under 1 year": 100, "1 to 7 years": 1000, "8 years and up": 4000}
 OUTCOMES = {"adoption": "adopted", "return": "returned", "transfer": "transferred", "death": "died"}
 
 
 def make_records():
-    """Writes in.csv, and returns each stay's species, age, start, and length with its last event."""
+    """Returns the rows, and each stay's species, age, start, and length with its last event."""
     rng = random.Random(1)
     stays, rows = [], []
     for animal in range(100_000):
@@ -33,12 +34,20 @@ def make_records():
         for day, event in [(0, "intake"), (rng.randint(0, length), "move"), (length, ending)]:
             rows.append((animal, start + timedelta(day), event, species, born))
         stays.append((species, age, start, (length, ending) if length <= seen else (seen, None)))
+    return rows, stays
 
+
+def as_roster(animal, day, event, *details):
+    if event in OUTCOMES:
+        return animal, day, event, *details, ""
+    return animal, day, "placement", *details, f"home of {day}"
+
+
+def write_records(header, rows):
     with open("in.csv", "w", newline="") as file:
         writer = csv.writer(file)
-        writer.writerow(["animal", "date", "event", "species", "born"])
+        writer.writerow(header)
         writer.writerows(sorted(rows, key=lambda row: row[1], reverse=True))
-    return stays
 
 
 def remaining(stays, day):
@@ -85,12 +94,16 @@ def check(groups, columns, *options):
     assert texts["wait"] == medians, (texts["wait"], medians)
 
 
+all_rows, all_stays = make_records()
 whole = {group: Counter() for group in product(SPECIES, DAYS_OLD)}
 by_period = {group: Counter() for group in product(SPECIES, DAYS_OLD, ["before", "since"])}
-for species, age, start, end in make_records():
+for species, age, start, end in all_stays:
     whole[species, age][end] += 1
     if start >= FROM:
         by_period[species, age, "before" if start < SPLIT else "since"][end] += 1
 
-check(whole, ["species", "age"])
-check(by_period, ["species", "age", "period"], "--from", str(FROM), "--split", str(SPLIT))
+roster = [as_roster(*row) for row in all_rows]
+for records in [(HEADER, all_rows), (HEADER + ["home"], roster)]:
+    write_records(*records)
+    check(whole, ["species", "age"])
+    check(by_period, ["species", "age", "period"], "--from", str(FROM), "--split", str(SPLIT))
