@@ -57,6 +57,9 @@ pub fn join(events: [Event], as_of: Date) -> List<Stay> {
       == events.count(event => event.kind == :adoption and days_between(event.date, as_of) >= 0)
   }
 
+  // However many homes an animal has had, it takes a handover for it to have another stay.
+  claim if succeeds { result.size <= 1 + handovers(events) }
+
   // No stay is lost, doubled or made up, and each has the start, length and outcome on record.
   claim if succeeds { result.map(stay => stay.span()) == on_record(events, as_of) }
 
@@ -81,6 +84,8 @@ pub fn join(events: [Event], as_of: Date) -> List<Stay> {
   for at, event in events {
     invariant are_paired(stays, turns(events[..at], as_of), as_of)
     invariant is_possible(events[..at], as_of)
+    invariant stays.size
+      <= handovers(events[..at]) + if last_outcome(stays) is none | some(:died) { 1 } else { 0 }
 
     if days_between(event.date, as_of) >= 0 { apply(edit stays, event, as_of) }
   }
@@ -94,6 +99,43 @@ pub proof fn moves_change_no_stay(one: [Event], other: [Event], as_of: Date) {
 
   claim if join(one, as_of) returns these and join(other, as_of) returns those {
     these.map(stay => stay.span()) == those.map(stay => stay.span())
+  }
+
+  moves_are_no_turns(one, as_of)
+  moves_are_no_turns(other, as_of)
+}
+
+proof fn moves_are_no_turns(events: [Event], as_of: Date) {
+  claim turns(events, as_of) == turns(events.filter(event => event.kind != :move), as_of)
+}
+
+// Leaving out a placement of an animal that was waiting at the time changes none of its stays.
+pub proof fn placement_in_care_changes_no_stay(
+  events: [Event],
+  at: Size,
+  without: [Event],
+  as_of: Date,
+) {
+  require at < events.size and events[at].kind == :placement
+  require without == events[..at] + events[at + 1..]
+
+  claim if join(events[..at], as_of) returns so_far and so_far.any(stay => stay.outcome is none) {
+    if join(events, as_of) returns these and join(without, as_of) returns those {
+      these.map(stay => stay.span()) == those.map(stay => stay.span())
+    }
+  }
+
+  same_turns_stay_same(events[..at + 1], events[..at], events[at + 1..], as_of)
+  prove events == events[..at + 1] + events[at + 1..]
+}
+
+proof fn same_turns_stay_same(one: [Event], other: [Event], later: [Event], as_of: Date) {
+  claim if turns(one, as_of) == turns(other, as_of) {
+    turns(one + later, as_of) == turns(other + later, as_of)
+  }
+
+  if later.size > 0 {
+    same_turns_stay_same(one, other, later[..later.size - 1], as_of)
   }
 }
 
@@ -154,6 +196,10 @@ spec fn can_follow(earlier: [Event], event: Event, as_of: Date) -> Bool {
     some(:adoption) => event.kind is :intake | :placement | :returning
     else => event.kind is :intake | :placement
   }
+}
+
+spec fn handovers(events: [Event]) -> Int {
+  events.count(event => event.kind is :adoption | :returning | :transfer)
 }
 
 spec fn are_paired(stays: [Stay], all: [Event], as_of: Date) -> Bool {
