@@ -126,7 +126,6 @@ pub proof fn placement_in_care_changes_no_stay(
   }
 
   same_turns_stay_same(events[..at + 1], events[..at], events[at + 1..], as_of)
-  prove events == events[..at + 1] + events[at + 1..]
 }
 
 proof fn same_turns_stay_same(one: [Event], other: [Event], later: [Event], as_of: Date) {
