@@ -65,9 +65,10 @@ D2,2025-02-12,intake,dog,,Otis,Kim
 C1,2025-04-01,adoption,,,,
 ```
 
-An event is `intake`, `move`, `adoption`, `return`, `transfer` or `death`. A `return` of an animal
-in care ends its stay, and one after an adoption starts a new stay. The last three columns are
-optional, extra ones are ignored, and an animal's details only need to be on one of its rows.
+An event is `intake`, `move`, `adoption`, `return`, `transfer`, `death` or `placement`. A `return` of
+an animal in care ends its stay, and one after an adoption starts a new stay. The last three columns
+are optional, except that a placement needs its `home`. Extra ones are ignored, and an animal's
+details only need to be on one of its rows.
 
 Rows can be in any order of dates, but an animal's rows for one day happen in the file's order, even
 in a newest-first file. So put those rows oldest first, such as an intake above that day's move.
@@ -75,6 +76,26 @@ in a newest-first file. So put those rows oldest first, such as an intake above 
 An event before 1980-01-01, or a birth date before 1910-01-01, is refused in any row, even one after
 the as-of date. If a birth date is unknown, leave the cell empty. These limits can't catch a wrong
 date that's later, such as 2015 for 2025, or a placeholder birth date of 1970-01-01.
+
+### Placements
+A `placement` says that the animal went to the foster home in its `home` cell. A roster can have
+these in place of intakes and moves, or alongside them. This is one stay of 30 days:
+
+```csv
+animal,date,event,species,home
+C1,2026-01-05,placement,cat,Lee
+C1,2026-01-20,placement,,Kim
+C1,2026-02-04,adoption,,
+```
+
+| If the animal | Its placement |
+|-|-|
+| is new, or has left by adoption, return or transfer | starts a stay, with that date as its first day. |
+| is already in care | only changes its home, as a move does. |
+| has died | is refused. |
+
+A placement with no home is refused in any row, even one after the as-of date. An intake can't
+follow a placement in the same stay, so if they're on one day, put the intake first.
 
 ## Reading the figures
 - The **median wait** is the first day by which half are adopted. It's "not reached" if the curve
@@ -106,6 +127,10 @@ Proved:
   outcome. With none of those, it's still waiting, and runs to the as-of date.
 - **Moves.** Two accepted histories that differ only in their moves have the same stays, apart from
   their homes.
+- **Placements.** A placement of an animal in care is accepted, and changes only the home. Any other
+  starts a stay, unless the animal has died. An animal never has more stays than its first, and one
+  for each adoption, return or transfer. No placement with an empty home is ever used. That a cell
+  of spaces is empty, and that just those rows are refused, each by its line, is only tested.
 - **Contradictions.** An animal's events up to that date are refused just when one can't follow
   those before it, such as a second intake while it's in care. Then no stays are counted at all.
 - **Groups.** A stay that began before `--from` is counted as left out. Each other stay is in exactly
@@ -139,9 +164,9 @@ Only tested:
 - Passing on the options, and never saving over the records.
 - The totals of stays and outcomes in the summary and the headings, and the CSV's `waiting` column.
 - Writing the figures into the summary, the chart and the CSV. Tests make up shelters with several
-  species, ages and repeat stays, and read back the counts under the axis, with and without `--days`,
-  and the curves, bands, medians and tables. Each shelter is tried with and without `--from` and
-  `--split`.
+  species, ages, placements and repeat stays, and read back the counts under the axis, with and
+  without `--days`, and the curves, bands, medians and tables. Each shelter is tried with and without
+  `--from` and `--split`.
 - That no text in the chart overlaps, by an estimate of each label's width.
 
 The shares are also compared with two separate models, one of them on 100,000 animals.
