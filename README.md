@@ -127,10 +127,11 @@ Proved:
   outcome. With none of those, it's still waiting, and runs to the as-of date.
 - **Moves.** Two accepted histories that differ only in their moves have the same stays, apart from
   their homes.
-- **Placements.** A placement of an animal in care is accepted, and changes only the home. Any other
-  starts a stay, unless the animal has died. An animal never has more stays than its first, and one
-  for each adoption, return or transfer. No placement with an empty home is ever used. That a cell
-  of spaces is empty, and that just those rows are refused, each by its line, is only tested.
+- **Placements.** Up to the as-of date, a placement of an animal in care is accepted, and changes
+  only the home. Any other starts a stay, unless the animal has died. An animal never has more stays
+  than its first, and one for each adoption, return or transfer. No placement with an empty home is
+  ever used. That a cell of spaces is empty, and that just those rows are refused, each by its line,
+  is only tested.
 - **Contradictions.** An animal's events up to that date are refused just when one can't follow
   those before it, such as a second intake while it's in care. Then no stays are counted at all.
 - **Groups.** A stay that began before `--from` is counted as left out. Each other stay is in exactly
