@@ -119,33 +119,37 @@ figures, lines and bands end as follows, even if `--days` makes the axis longer.
 The proofs begin with each animal's events, once they've been read from the file, and end with the
 figures, before they're written out. They cover the runs that finish.
 
+They show that the figures follow from the records, and not that the records are right. A repeated
+`return`, a missing adoption, a slip in a placement's id, or one day's rows in the wrong order can
+still make a possible history. That's counted as it's written, with no warning.
+
 Proved:
-- **Early dates.** No event before 1980, and no birth date before 1910, is ever used. That such a
-  row is refused by its line, and that later dates are accepted, is only tested.
-- **Stays.** An animal's events are taken in date order. Up to the as-of date, each arrival starts
-  exactly one stay. The next adoption, return, transfer or death ends it, on that day and with that
-  outcome. With none of those, it's still waiting, and runs to the as-of date.
-- **Moves.** Two accepted histories that differ only in their moves have the same stays, apart from
-  their homes.
-- **Placements.** Up to the as-of date, a placement of an animal in care is accepted, and changes
-  only the home. Any other starts a stay, unless the animal has died. An animal never has more stays
-  than its first, and one for each adoption, return or transfer. No placement with an empty home is
-  ever used. That a cell of spaces is empty, and that just those rows are refused, each by its line,
-  is only tested.
-- **Contradictions.** An animal's events up to that date are refused just when one can't follow
-  those before it, such as a second intake while it's in care. Then no stays are counted at all.
+- **Bad rows.** No event before 1980, birth date before 1910 or placement with an empty home is ever
+  used. That each such row is refused by its line, that good rows are accepted, and that a home of
+  only spaces counts as empty, is only tested.
+- **Stays.** An animal's events are taken in date order, up to the as-of date. When it isn't in care,
+  an intake, a placement or an adopter's return starts exactly one stay. The next adoption, return,
+  transfer or death ends it, on that day and with that outcome. With none of those, it's still
+  waiting, and runs to the as-of date.
+- **Changing homes.** A move or a placement of an animal in care is accepted, and changes only its
+  home. An animal only gets another stay after an adoption, a return or a transfer. So a change of
+  homes that's written as a `return` and then a `placement` does make two stays.
+- **Contradictions.** An animal's events up to the as-of date are refused just when one can't follow
+  those before it, such as an intake while it's in care, or anything after its death. Then no stays
+  are counted at all.
 - **Groups.** A stay that began before `--from` is counted as left out. Each other stay is in exactly
   one group, with its length and outcome unchanged. That's the group of its species, its age on
   arrival and, with `--split`, the period of its first day.
-- **Empty choices.** The options are found to be bad just when no stay is kept, or a period has none.
-  That the command then stops, with nothing saved, is only tested.
+- **Empty choices.** `--from` and `--split` are found to be bad just when no stay is kept, or a period
+  has none. That the command then stops, with nothing saved, is only tested.
 - **Counts.** On each day, a group's counts of animals remaining, and of those leaving each way,
   match the events. A waiting animal is never counted as leaving.
 - **Shares.** Each day's shares follow from those counts exactly, and add up to everyone before
   they're rounded. An outcome's share starts at 0, never falls, and only rises on a day when a stay
   ends that way.
 - **Medians.** There's a median exactly when the adoption curve reaches one half, and it's the first
-  such day. The same goes for the wait ahead.
+  such day. A resident's median ahead follows the same rule, on the curve of the longer stays of its
+  species and age.
 - **Where an estimate stops.** It ends just where the table above says, and no share, median or
   stepped line goes beyond that. So while any of a group is waiting, none goes past its span. That
   a line is drawn all the way to the end, and that the bands stop with it, is only tested.
@@ -161,8 +165,11 @@ to 1.
 
 Only tested:
 - Reading the file, and refusing a bad row, or details that disagree, such as two birth dates.
-- The messages and their line numbers, an animal's name and latest home, and the order of rows.
-- Passing on the options, and never saving over the records.
+- Keeping an animal's rows for one day in the file's order.
+- The messages and their line numbers, an animal's name and latest home, and the order of the rows
+  in each table.
+- Passing on the options, and refusing to save over the records. That can't protect a file whose
+  records are changed on their way to standard input, as by `grep`.
 - The totals of stays and outcomes in the summary and the headings, and the CSV's `waiting` column.
 - Writing the figures into the summary, the chart and the CSV. Tests make up shelters with several
   species, ages, placements and repeat stays, and read back the counts under the axis, with and
