@@ -69,3 +69,83 @@ run with `--as-of 2026-09-01`.
    header of records never be replaced?
 7. **A wrong date inside the limits is used.** 2016 for 2026 gave a median wait of 3,663 days, and a
    placeholder birth date of 1970-01-01 put a cat in "8 years and up". README.md warns of both.
+
+## 2027-01-08, a second look
+
+Two small bugs were found, and no wrong figure. The bug above is still there.
+
+### Tried
+- The chart's drawing, for 600 random shelters, with `--days`, and with and without `--from` and
+  `--split`, against a model in exact fractions. In the 439 accepted runs, every curve and band
+  agreed on every day, and so did each tick and median dot. The rest were rightly refused for an
+  empty choice.
+- Labels as Chromium lays them out, with capitals, emoji, Hebrew and characters that XML forbids,
+  and on axes from 1 to 100,000 days. No Japanese font was at hand, so those widths weren't seen.
+- 4,000 valid files with four separators, notes and blank rows. Also stray quotes, other line
+  endings, UTF-16, a title row, and 16 settings of the time zone.
+- Named pipes, hard links, a terminal, closed streams, a save that's cut short, and redirecting
+  into the records or an output.
+- 1,000 species, 200,000 residents, one animal with 300,000 events, 300,000 bad rows, 16,384 columns
+  and a million blank rows. None took 5 s, and the most memory was about 1 GB.
+
+### Bug 1: a line of only a space can get a file of any length refused
+The second line here is one space:
+
+```csv
+animal,date,event,species,notes
+ 
+C1,2026-01-05,intake,cat,shy; FIV+; spayed; chipped
+C2,2026-01-06,intake,cat,calm; deaf; spayed; chipped
+```
+
+- **Right answer:** two stays, both waiting. NOTES.md says that blank rows are skipped, and README.md
+  that extra columns are ignored. Without the space, or with colons in the notes, that's the answer.
+- **What it did:** it exited with 1, saying `line 1: the header has no "animal" column`, and the same
+  for the other three.
+- **How far it goes:** the message is that of the bug above, but this needs no quotes or note of
+  several lines, and a longer file doesn't help. It was refused with 100 such records, and so were
+  all 466 of the example's, with six semicolons in each note. It's rare, since notes with fewer
+  semicolons passed. A file that's separated by `|` is refused with no notes at all, if its first
+  line is a space.
+
+### Bug 2: names and homes in capitals run into the next column of the chart
+With `--as-of 2026-09-01 --chart chart.svg`:
+
+```csv
+animal,date,event,species,name,home
+A1234568,2026-01-01,placement,dog,BUTTERSCOTCH,HOMEWARD BOUND
+```
+
+- **Right answer:** each label in the residents' table stays in its column. NOTES.md says that a long
+  one is shortened, and README.md that no text overlaps.
+- **What it did:** in Chromium, with Liberation Sans for Arial, the name's last letter is printed
+  over the "d" of "dog", by 5 pixels. The home runs under the bar, which hides its last letter and
+  the "…". `A1234567 MARSHMALLOW` overlaps too. No figure is affected, nor is the summary.
+
+### For the owner to decide
+These follow README.md or NOTES.md, and aren't in the list above. Unless it says otherwise, each was
+run with `--as-of 2026-09-01`, and gave no warning.
+
+1. **One id for two animals makes a waiting animal vanish.** Under
+   `animal,date,event,species,home,name`: `C1,2026-01-01,placement,cat,Lee,Miso` /
+   `C1,2026-08-01,placement,cat,Kim,Olive` / `C1,2026-08-11,adoption,,,Olive`. Miso has waited 243
+   days, and Olive was adopted in 10. The program gives one stay, adopted after 222 days, and no
+   resident. Should a placement that changes the name of an animal in care be warned of?
+2. **"Based on" can hide that a figure rests on one animal.** It counts waiting stays that have
+   barely begun, so the "only" mark is lost. Should it count the stays that reach the figure's day?
+   - One cat was adopted after 120 days, 12 have waited 101, and one has waited 100. That last one
+     gets 100% in the next 30 days, based on "13 stays". The 12 get 100% too, on "only 1 stay".
+   - With `--split 2026-01-01`, 20 cats in 2025 each took 90 days. Since then, one that came on
+     January 1 took 5, and 19 have waited 2. The change is "+100 points" by day 30 and "-85 days",
+     based on "20 stays".
+3. **A quiet roster hides its residents.** With no `--as-of`, two cats placed on 2026-01-01 and
+   2026-02-01, and no later row, give "0 animals have been waiting for 90 days or more". By the day
+   of the run they had waited 372 and 341 days. Only the first line's date shows why. Should a
+   latest record that's months old be warned of?
+4. **Two ditto marks swallow the rows between them.** In a file that's typed by hand, under
+   `animal,date,event,species,home,notes`: `C1,2026-01-01,placement,cat,Lee,shy` /
+   `C2,2026-01-02,placement,cat,Kim,"` / `C1,2026-02-01,adoption,,,"`. As CSV, the adoption is part
+   of C2's note, so the adopted cat is listed as waiting for 243 days. Should a cell that holds what
+   looks like a record be warned of?
+5. **A file with old Mac line endings is refused,** with `line 1: a CR isn't followed by an LF`.
+   Should it be read, or the message say how to save it, as the one for other encodings does?
