@@ -877,3 +877,49 @@ test "a placement is refused if there's no home column" with scenarios {
       == CommandResult { exit_code: 1, stderr: "how-long: line 2: a placement needs a home\n" }
   })
 }
+
+test "a note of several lines may have semicolons" with scenarios {
+  file = """
+    animal,date,event,species,notes
+    C1,2026-01-05,intake,cat,"Jan 5; vaccinated
+    Jan 12; spayed
+    Jan 19; stitches out
+    Jan 26; weighed"
+    C1,2026-02-04,adoption,,
+
+    """
+  printed = """
+    1 stay as of 2026-02-04
+
+    Species  Age          Stays  adopted  returned  transferred  died  still waiting
+    cat      age unknown      1        1         0            0     0              0
+
+    Chance of adoption
+    Species  Age          by day 30  by day 90  by day 180  by day 365  Median wait
+    cat      age unknown       100%       100%        100%        100%      30 days
+
+    0 animals have been waiting for 90 days or more
+
+    """
+  expect_summary(file, "", printed)
+}
+
+test "a line of one space may come before notes with semicolons" with scenarios {
+  file = "animal,date,event,species,notes\n \n"
+    + "C1,2026-01-05,intake,cat,shy; FIV+; spayed; chipped\n"
+    + "C2,2026-01-06,intake,cat,calm; deaf; spayed; chipped\n"
+  printed = """
+    2 stays as of 2026-01-06
+
+    Species  Age          Stays  adopted  returned  transferred  died  still waiting
+    cat      age unknown      2        0         0            0     0              2
+
+    Chance of adoption
+    Species  Age          by day 30  by day 90  by day 180  by day 365  Median wait
+    cat      age unknown          -          -           -           -  not reached
+
+    0 animals have been waiting for 90 days or more
+
+    """
+  expect_summary(file, "", printed)
+}
