@@ -172,6 +172,51 @@ test "spare columns and blank rows, wherever they are, only move the line number
     == [Animal { id: "A", name: "Miso", species: "cat", born, events: [intake] }]
 }
 
+table Mark   | written: Str {
+  letter     | "x"
+  comma      | ","
+  semicolon  | ";"
+  tab        | "\t"
+  bar        | "|"
+  quote      | `"`
+  line_break | "\n"
+}
+
+// A note repeats its marks, so that its lines can look like a table of their own.
+data Note { marks: List<Mark>, times: Width }
+
+fn Note.as_cell(self, separator: Str) -> Text {
+  note = @marks.map(mark => mark.written).join("").repeat(@times)
+  needs_quotes = note.contains(separator) or note.has('"') or note.has('\n')
+  if needs_quotes { "\"{note.replace(`"`, `""`)}\"" } else { note }
+}
+
+test "with any separator, notes and blank rows change nothing that's read" (
+  heading: Note,
+  notes: List<Note>,
+  position: Position,
+  blanks: List<(Position, Width)>,
+) {
+  separator = each(",", ";", "\t", "|")
+  blank = each("", " ", `""`)
+  has_event_column = each(true, false)
+  var rows: List<List<Text>> = [
+    ["animal", "date", if has_event_column { "event" } else { "what" }, "species"],
+  ]
+  for id in 0..notes.size { rows.push(["A{id}", "2025-01-01", "intake", "cat"]) }
+  for at, note in [heading] + notes { rows[at].insert(position % 5, note.as_cell(separator)) }
+  for (at, width) in blanks { rows.insert(at % (rows.size + 1), List.filled(width, blank)) }
+
+  text = rows.map(row => row.join(separator)).join("\n")
+  if has_event_column {
+    expect parse(text).map(animal => "{animal.id} {animal.species} {animal.events.size}")
+      == List.filled_by(notes.size, id => "A{id} cat 1")
+  } else {
+    line = 1 + (rows.find_where(row => row.has("animal")) else panic("it's there"))
+    expect problems_in(text) == ["{line}: the header has no \"event\" column"]
+  }
+}
+
 test "a column that's read can't be given twice" {
   column = each("animal", "date", "event", "species", "born", "name", "home")
   expect problems_in("\n{column.upper_ascii()},{header}") is [problem]
