@@ -8,6 +8,8 @@
   any intake of an animal in care, even on the same day.
 - Should a placement after a death name its animal? The ticket's case has "line 4: this placement
   on…", so it doesn't. Every other contradiction does, as in "line 4: C1: this move on…".
+- Is a row blank if it has only a note, in an ignored column? Rule 16 could be read that way. For
+  now it's refused for its missing id, since it may be a record that was typed in the wrong place.
 
 ## Rules that must always hold
 1. Changing foster homes never restarts a stay, whether it's written as a move or a placement.
@@ -29,6 +31,8 @@
     an unused style.
 14. A placement with no home is always refused, by its line, even if it's after the as-of date.
 15. Accepting placements changes no summary, chart or CSV of records that have none.
+16. Valid CSV gives the same figures whatever its ignored columns hold, and wherever it has blank
+    rows.
 
 ## Other rules
 - Both kinds of return are accepted. A return of an animal in care, to its owner or the shelter,

@@ -55,7 +55,8 @@ Either option works alone. The long-term residents and their figures always come
 a bad option if `--from` keeps no stay, or if `--split` leaves a period with none.
 
 ## The records
-Give it a CSV file, or `-` for standard input, with a row for each event.
+Give it a CSV file, or `-` for standard input, with a row for each event. Its cells can be separated
+by commas, semicolons, tabs or `|`, and the header alone decides which.
 
 ```csv
 animal,date,event,species,born,name,home

@@ -32,6 +32,7 @@ pub data BadRecords { problems: List<Problem> }
 
 const required_columns: [Str] = ["animal", "date", "event", "species"]
 const optional_columns: [Str] = ["born", "name", "home"]
+const separators: [csv.Separator] = [',', ';', '\t', '|']
 
 // A date before `earliest` is taken for a slip in the year, or a spreadsheet's placeholder.
 table DateColumn | earliest: Date                        | advice: Str {
@@ -113,9 +114,8 @@ fn read_rows(text: Str, edit problems: List<Problem>) -> List<Animal> {
   }
 
   // A `named_reader` would refuse extra columns that share a name, and blank rows of other widths.
-  var reader = csv.reader(text, csv.guess_separator(text))
-  has_header = next_filled_row(edit reader)
-  names = if has_header { reader.row.map(name => unicode.lower(unicode.trim(name))) } else { [] }
+  var reader = csv.reader(text, find_separator(text))
+  names = read_header(edit reader)
   for message in header_faults(names) { problems.push(Problem { line: reader.line, message }) }
   if not problems.is_empty() { return [] }
 
@@ -137,6 +137,28 @@ fn read_rows(text: Str, edit problems: List<Problem>) -> List<Animal> {
   }
 
   animals.values()
+}
+
+// Only the header decides. `csv.guess_separator` looks at the rows too, so notes can mislead it.
+fn find_separator(text: Str) -> csv.Separator {
+  separators.max_by(separator => header_fit(text, separator)) else panic("there are separators")
+}
+
+// The best separator finds the most required columns. If none finds any, the right fault is still
+// reported, by the one that gets past the most blank rows, and then splits the header the most.
+fn header_fit(text: Str, separator: csv.Separator) -> (Int, Int, Int) {
+  var reader = csv.reader(text, separator)
+  names = read_header(edit reader) catch csv.ParseError(e) {
+    // The wrong separator makes quotes look misplaced, but not line endings.
+    return (0, reader.line, if e.kind == :bare_cr { 1 } else { 0 })
+  }
+
+  (required_columns.count(column => names.any(name => name == column)), reader.line, names.size)
+}
+
+fn read_header(edit reader: csv.Reader) -> List<Text> {
+  if not next_filled_row(edit reader) { return [] }
+  reader.row.map(name => unicode.lower(unicode.trim(name)))
 }
 
 fn next_filled_row(edit reader: csv.Reader) -> Bool {

@@ -217,6 +217,14 @@ test "with any separator, notes and blank rows change nothing that's read" (
   }
 }
 
+test "a header with no known column is reported by its own fault and line" {
+  separator = each(",", ";", "\t", "|")
+  start = "{separator}\n\"Tier\"{separator}\"Datum\""
+  expect problems_in(start + "\n")[0] == `2: the header has no "animal" column`
+  expect problems_in(start + "\rA") == ["2: a CR isn't followed by an LF"]
+  expect problems_in("{separator}\n\"Tier") == ["2: a quote isn't closed"]
+}
+
 test "a column that's read can't be given twice" {
   column = each("animal", "date", "event", "species", "born", "name", "home")
   expect problems_in("\n{column.upper_ascii()},{header}") is [problem]
