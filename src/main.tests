@@ -398,6 +398,28 @@ test "the records are never saved over, however they arrive" with scenarios {
   })
 }
 
+const clash = CommandResult {
+  exit_code: 2,
+  stderr: "how-long: the records, --chart and --daily each need their own file (see --help)\n",
+}
+
+test "records that were filtered into standard input aren't saved over" with scenarios {
+  file = """
+    animal,date,event,species,home
+    C1,2026-01-05,placement,cat,Lee
+    D1,2026-01-06,intake,dog,Kim
+    D1,2026-01-26,adoption,dog,
+    C1,2026-02-04,adoption,cat,
+
+    """
+  cats = file.lines().filter(line => not line.contains("dog")).join("\n")
+  with_records("", () => {
+    scenarios.write_file("in.csv", file)
+    expect run_command("- --daily in.csv", input: cats) == clash
+    expect read_file("in.csv") == file
+  })
+}
+
 test "one file for both outputs is refused before it's replaced" with scenarios {
   with_records("A,2025-01-01,intake,cat,,,\n", () => {
     scenarios.write_file("out", "last month's figures")
