@@ -1,4 +1,5 @@
 // These tests run the real main on a simulated machine.
+import sim
 import time
 import server/scenarios { CommandResult, read_file, read_file_bytes, run_command }
 import ./samples
@@ -417,6 +418,67 @@ test "records that were filtered into standard input aren't saved over" with sce
     scenarios.write_file("in.csv", file)
     expect run_command("- --daily in.csv", input: cats) == clash
     expect read_file("in.csv") == file
+  })
+}
+
+type Column = animal | date | event | species | born | name | home | notes
+
+// A file in an output's way. Its header may lack a column or repeat one, and any bytes follow.
+data OldFile {
+  has_byte_order_mark: Bool,
+  has_blank_rows: Bool,
+  is_quoted: Bool,
+  extra: Column?,
+  missing: Column?,
+  rest: List<u8>,
+}
+
+fn OldFile.columns(self) -> List<Column> {
+  var columns: List<Column> = [:date, :animal, :species, :event, :home]
+  if @extra is some(column) { columns.insert(0, column) }
+  columns.filter(column => column != @missing)
+}
+
+fn OldFile.has_header_of_records(self) -> Bool {
+  distinct = Set.of(@columns())
+  distinct.size == @columns().size and Column.all[..4].all(column => distinct.has(column))
+}
+
+fn OldFile.contents(self, separator: Str) -> List<u8> {
+  var start = ""
+  if @has_byte_order_mark { start.add("\u{feff}") }
+  if @has_blank_rows { start.add(" \n{separator}\r\n") }
+  names = @columns().map(column => {
+    if @is_quoted { "\"{column.name}\"" } else { " {column.name.upper_ascii()}" }
+  })
+
+  concat([start, names.join(separator), "\n", @rest])
+}
+
+test "an output replaces a file just when that has no header of records" (file: OldFile)
+    with scenarios {
+  contents = file.contents(sim.one_of([",", ";", "\t", "|"]))
+  source = sim.one_of(["in.csv", "-"])
+  outputs = sim.one_of(["--chart old --daily new", "--chart new --daily old"])
+  rows = "A,2025-01-01,intake,cat,,,\n"
+  with_records(rows, () => {
+    scenarios.write_file("old", contents)
+    result = run_command("{source} {outputs}", input: header + rows)
+    if file.has_header_of_records() {
+      expect read_file_bytes("old") == contents and read_file("new") is none
+      expect result == clash
+    } else {
+      expect result.exit_code == 0 and read_file_bytes("old") != contents
+    }
+  })
+}
+
+test "an earlier chart and daily CSV can be replaced" with scenarios {
+  with_records("C1,2026-01-05,placement,cat,,,Lee\nC1,2026-02-04,adoption,cat,,,\n", () => {
+    expect run_command("in.csv --chart one --daily other").exit_code == 0
+    (picture, sheet) = (read_file("one"), read_file("other"))
+    expect run_command("in.csv --chart other --daily one") == run_command("in.csv")
+    expect read_file("other") == picture and read_file("one") == sheet
   })
 }
 
