@@ -33,6 +33,7 @@
 15. Accepting placements changes no summary, chart or CSV of records that have none.
 16. Valid CSV gives the same figures whatever its ignored columns hold, and wherever it has blank
     rows.
+17. A file that begins with a header of records is never saved over.
 
 ## Other rules
 - Both kinds of return are accepted. A return of an animal in care, to its owner or the shelter,
@@ -69,9 +70,10 @@
   but it does in an animal's id. Any other difference, as in "cat" and "cats", makes another species.
 - In the daily CSV, the outcomes' counts are for that day alone, `waiting` is those whose wait so
   far ends on it, and the shares are totals up to its end.
-- The chart and the daily CSV are never saved over each other, the named records file, or any file
-  that holds exactly the records that were read, as from standard input. That's refused before
-  anything is saved, unless the clash only shows once the chart exists, as with a link to it.
+- The chart and the daily CSV are never saved over each other. That's refused before anything is
+  saved, unless the clash only shows once the chart exists, as with a link to it.
+- A header protects its file even if the name of an extra column isn't UTF-8. A file that can't be
+  read isn't replaced either, since it may hold records.
 - With `--split`, a group is a species, age and period. Empty groups aren't shown, and within an
   age, `before` comes first. A `before` group's span still runs to the as-of date.
 - `--from` and `--split` each add a line near the top of the summary and the chart, even if no stay

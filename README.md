@@ -25,6 +25,9 @@ with each outcome. Below those are the long-term residents, with the wait ahead 
 
 To print the chart or the CSV, name `/dev/stdout`. The summary then goes to standard error.
 
+An output can replace an earlier chart or daily CSV, but never a file that begins with a header that
+the command would accept for records, whatever its other rows hold. Then nothing is saved.
+
 It exits with 1 if the records are wrong, naming the lines, and with 2 for a bad option or a file
 that it can't read or save.
 
@@ -169,8 +172,7 @@ Only tested:
 - Keeping an animal's rows for one day in the file's order.
 - The messages and their line numbers, an animal's name and latest home, and the order of the rows
   in each table.
-- Passing on the options, and refusing to save over the records. That can't protect a file whose
-  records are changed on their way to standard input, as by `grep`.
+- Passing on the options, and refusing to save over a file of records.
 - The totals of stays and outcomes in the summary and the headings, and the CSV's `waiting` column.
 - Writing the figures into the summary, the chart and the CSV. Tests make up shelters with several
   species, ages, placements and repeat stays, and read back the counts under the axis, with and

@@ -62,10 +62,11 @@ fn warn_of_later_records(animals: [Animal], as_of: Date) {
   )
 }
 
-// Records on standard input have no name to compare, so their file is known by what it holds.
-fn holds(path: Path, input: [u8]) -> Bool {
+// Any file of records counts, since those on standard input may have been filtered from it. A pipe
+// isn't read, as that could wait forever, or take another program's input.
+fn holds_records(path: Path) -> Bool {
   found = io.stat(path) else return false
-  found.kind == :file and found.size == input.size and io.read(path) == input
+  found.kind == :file and records.begins_with_header(io.read(path))
 }
 
 // Only `is_within` can compare files that don't exist yet, but it fails for a pipe.
@@ -74,11 +75,11 @@ fn is_same_place(one: Path, other: Path) -> Bool {
   io.is_within(one, other) and io.is_within(other, one)
 }
 
-fn has_clash(options: Options, input: [u8]) -> Bool {
+fn has_clash(options: Options) -> Bool {
   var in_use: List<Path?> = [options.file.path()]
   for output in [options.chart, options.daily] {
     path = output?.path() else continue
-    if holds(path, input) { return true }
+    if holds_records(path) { return true }
     if in_use.any(other => other is some(used) and is_same_place(used, path)) { return true }
     in_use.push(path)
   }
@@ -88,8 +89,8 @@ fn has_clash(options: Options, input: [u8]) -> Bool {
 
 // Each save checks every output. So a clash is refused before the first one, or, if it only shows
 // once that file exists, as with a link to it, before the second.
-fn save(file: cli.File, contents: Str, options: Options, input: [u8]) {
-  if has_clash(options, input) {
+fn save(file: cli.File, contents: Str, options: Options) {
+  if has_clash(options) {
     fail cli.invalid("how-long", "the records, --chart and --daily each need their own file")
   }
 
@@ -119,9 +120,9 @@ fn run(options: Options) {
   found = Findings(guests, question)
   if found.refusal() is some(refusal) { fail cli.invalid("how-long", explain(refusal)) }
 
-  if options.chart is some(file) { save(file, chart.draw(found, options.days), options, input) }
+  if options.chart is some(file) { save(file, chart.draw(found, options.days), options) }
 
-  if options.daily is some(file) { save(file, daily.sheet(found), options, input) }
+  if options.daily is some(file) { save(file, daily.sheet(found), options) }
 
   summary = report.text(found)
   if is_printed(options.chart) or is_printed(options.daily) {

@@ -59,6 +59,14 @@ pub fn decode(file: [u8]) -> Str {
   }
 }
 
+// The rows below the header don't matter, even if they aren't CSV or UTF-8.
+pub fn begins_with_header(file: [u8]) -> Bool {
+  text = file.utf8_lossy()
+  var reader = csv.reader(text, find_separator(text))
+  names = read_header(edit reader) catch csv.ParseError(_) { return false }
+  header_faults(names).is_empty()
+}
+
 // Returns the animals in the order that the file first mentions them.
 pub fn parse(text: Str) -> List<Animal> {
   // Events are paired into stays by their order, so it has to be that of their dates.

@@ -32,11 +32,22 @@ cp in.csv original.csv
 expect_exit 2 "$PROGRAM" - --chart in.csv < in.csv
 cmp in.csv original.csv
 
+ln -s in.csv records
+sed s/cat/dog/ in.csv | expect_exit 2 "$PROGRAM" - --daily records
+cmp in.csv original.csv
+
 ln -s chart.svg link
 expect_exit 2 "$PROGRAM" in.csv --chart chart.svg --daily link
 expect_text chart.svg '<svg '
 
 "$PROGRAM" in.csv --chart /dev/fd/3 --daily daily.csv 3>&1 > out | cmp - chart.svg
+
+# A named pipe is written without being searched for records.
+mkfifo pipe
+timeout 20 cat pipe > piped &
+expect_exit 0 timeout 20 "$PROGRAM" in.csv --chart pipe
+wait
+cmp piped chart.svg
 
 # An output that's printed is the same as one that's saved, and the summary moves out of its way.
 for option in --chart --daily; do
