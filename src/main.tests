@@ -133,8 +133,8 @@ test "contradictions are reported for each animal" with scenarios {
     expect run_command("in.csv") == CommandResult {
       exit_code: 1,
       stderr: """
-        how-long: line 2: B: this adoption on 2025-01-02 can't be right, as the animal has no intake before it
-        how-long: line 3: A: this move on 2025-01-01 can't be right, as the animal has no intake before it
+        how-long: line 2: B: this adoption on 2025-01-02 can't be right, as the animal has no intake or placement before it
+        how-long: line 3: A: this move on 2025-01-01 can't be right, as the animal has no intake or placement before it
 
         """,
     }
@@ -946,7 +946,7 @@ test "no placement follows a death" with scenarios {
     """
   expect_refusal(
     rows,
-    "line 4: this placement on 2026-02-01 can't be right, as the animal already left on 2026-01-20 (died)",
+    "line 4: C1: this placement on 2026-02-01 can't be right, as the animal already left on 2026-01-20 (died)",
   )
 }
 

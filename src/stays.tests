@@ -65,7 +65,7 @@ test "what happens after the as-of date hasn't happened yet" {
 
 test "an event that contradicts the earlier ones is refused" {
   expect refusal([(1, :move)])
-    == "1: this move on 1970-01-02 can't be right, as the animal has no intake before it"
+    == "1: this move on 1970-01-02 can't be right, as the animal has no intake or placement before it"
   expect refusal([(1, :intake), (2, :intake)]).contains("in care since 1970-01-02")
   expect refusal([(1, :intake), (2, :adoption), (3, :adoption)])
     .ends_with("already left on 1970-01-03 (adopted)")
