@@ -1,4 +1,4 @@
-import ./records
+import ./records { Kind }
 import ./samples { Drawn }
 
 fn date(text: Str) -> Date { Date.parse(text) else panic("that's a date") }
@@ -41,6 +41,27 @@ test "lines are reported in the file's order, and not by animal" {
   expect lines_after(animals, date("2025-01-01")) == [3, 4]
   expect guests(animals, date("2025-02-01")) fails BadRecords(bad)
     and bad.problems.map(problem => problem.line) == [3, 4]
+}
+
+test "every contradiction names the animal, the event and the date of its line" {
+  kinds = [Kind.intake, each(Kind.all), each(Kind.all)]
+  gap = each(0, 1)
+  var text = "animal,date,event,species,home\n", openings = List<Text>()
+
+  // Each animal's history begins one event later, so that every event is also tried first.
+  for first in 0..kinds.size {
+    for at, kind in kinds[first..] {
+      day = samples.date_of(at * gap)
+      text.add("A{first},{day},{kind.word},cat,Lee\n")
+      openings.push("A{first}: this {kind.word} on {day} can't be right")
+    }
+  }
+
+  _ = guests(records.parse(text), date("2025-02-01")) catch BadRecords(bad) {
+    for problem in bad.problems {
+      expect problem.message.starts_with(openings[problem.line - 2])
+    }
+  }
 }
 
 test "each stay is grouped by its species and by the age when it began" {
