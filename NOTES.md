@@ -1,13 +1,6 @@
 # Notes
 
 ## Open questions about the spec
-- The ticket for `placement` doesn't say what one means for an animal that's already in care. By
-  rule 1, it's taken as a move. So if a roster leaves out an adoption between two placements, they
-  count as one long stay.
-- Should an intake be allowed just after the placement that began a stay? For now it's refused, like
-  any intake of an animal in care, even on the same day.
-- Should a placement after a death name its animal? The ticket's case has "line 4: this placement
-  on…", so it doesn't. Every other contradiction does, as in "line 4: C1: this move on…".
 - Is a row blank if it has only a note, in an ignored column? Rule 16 could be read that way. For
   now it's refused for its missing id, since it may be a record that was typed in the wrong place.
 
@@ -53,10 +46,11 @@
   last. Nothing follows a death.
 - A placement after an adopter's return continues the stay that the return began. One that names the
   home that the animal is already in changes nothing.
+- If a roster leaves out an adoption between two placements, they count as one long stay.
 - A row with several faults is reported once. A placement's missing home comes after a fault in the
   row's width, id or date, and before one in the animal's details.
-- Only the first of an animal's events that can't follow the earlier ones is reported. Events after
-  the as-of date aren't checked for that.
+- Only the first of an animal's events that can't follow the earlier ones is reported, with its line
+  and the animal's id. Events after the as-of date aren't checked for that.
 - An animal that was born on February 29 has its birthday on March 1 in other years.
 - Shares are rounded down, so 50% is only shown once a curve has reached one half.
 - An estimate of the wait ahead is marked "only" if it comes from fewer than 10 stays.

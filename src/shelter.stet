@@ -128,7 +128,7 @@ pub fn guests(animals: [Animal], as_of: Date) -> List<Guest> {
     invariant if problems.is_empty() { found.map(guest => guest.entry()) == earlier }
 
     joined = stays.join(animal.events, as_of) catch Problem(problem) {
-      problems.push(as_reported(problem, animal))
+      problems.push(Problem { line: problem.line, message: "{animal.id}: {problem.message}" })
       continue
     }
 
@@ -147,14 +147,6 @@ pub fn guests(animals: [Animal], as_of: Date) -> List<Guest> {
   }
 
   found
-}
-
-// A contradiction begins with the animal's id, except for a placement's, which is specified to come
-// straight after its line number.
-fn as_reported(problem: Problem, animal: Animal) -> Problem {
-  is_placement = animal.events.any(event => event.line == problem.line and event.kind == :placement)
-  if is_placement { return problem }
-  Problem { line: problem.line, message: "{animal.id}: {problem.message}" }
 }
 
 pub data Group { species: Text, age: Age, period: Period?, guests: List<Guest>, curve: Curve }

@@ -253,7 +253,7 @@ fn last_outcome(stays: [Stay]) -> Outcome? { (try stays.last()).outcome }
 
 fn contradiction(stays: [Stay], event: Event) -> Problem {
   state = match stays.last() {
-    none => "has no intake before it"
+    none => "has no intake or placement before it"
     some(stay) => match stay.outcome {
       none => "has been in care since {stay.start} (a change of home is a \"move\")"
       some(outcome) => {
