@@ -1007,3 +1007,99 @@ test "a line of one space may come before notes with semicolons" with scenarios 
     """
   expect_summary(file, "", printed)
 }
+
+const how_to_mend = ` (put the day's rows oldest first, remove a "return" that's repeated or only`
+  + ` changes homes, or, if it really happened so, use "intake" or "move")`
+
+test "a newest-first roster can't leave an adopted cat waiting" with scenarios {
+  rows = """
+    C1,2026-03-01,adoption,,,,
+    C1,2026-03-01,placement,,,,Kim
+    C1,2026-01-01,placement,cat,,,Lee
+    """
+  message = "line 3: C1: this placement on 2026-03-01 can't be right, as the animal already left"
+    + " on 2026-03-01 (adopted)"
+  expect_refusal(rows, message + how_to_mend)
+}
+
+test "a newest-first roster can't lose a cat that's placed on the day of its return"
+    with scenarios {
+  rows = """
+    C1,2026-03-01,placement,,,,Kim
+    C2,2026-03-01,intake,cat,,,Ng
+    C1,2026-03-01,return,,,,
+    C1,2026-01-11,adoption,,,,
+    C1,2026-01-01,placement,cat,,,Lee
+    """
+  message = "line 4: C1: this return on 2026-03-01 can't be right, as the animal has a placement"
+    + " just before it that day, on line 2"
+  expect_refusal(rows, message + how_to_mend)
+}
+
+test "one day's return and placement can't restart a stay" with scenarios {
+  rows = """
+    C1,2026-01-01,placement,cat,,,Lee
+    C1,2026-04-01,return,,,,
+    C1,2026-04-01,placement,,,,Kim
+    C1,2026-04-11,adoption,,,,
+    """
+  message = "line 4: C1: this placement on 2026-04-01 can't be right, as the animal already left"
+    + " on 2026-04-01 (returned)"
+  expect_refusal(rows, message + how_to_mend)
+}
+
+test "an adopter's return that's entered twice can't end the stay that it began" with scenarios {
+  rows = """
+    C1,2026-01-01,intake,cat,,,Lee
+    C1,2026-01-11,adoption,,,,
+    C1,2026-03-01,return,,,,
+    C1,2026-03-01,return,,,,
+    """
+  message = "line 5: C1: this return on 2026-03-01 can't be right, as the animal has a return"
+    + " just before it that day, on line 4"
+  expect_refusal(rows, message + how_to_mend)
+}
+
+test "other days with several rows are read, and none is checked after the as-of date"
+    with scenarios {
+  rows = """
+    C1,2026-01-01,placement,cat,,,Lee
+    C1,2026-03-01,adoption,,,,
+    C1,2026-03-01,return,,,,
+    C1,2026-03-01,placement,,,,Kim
+    C2,2026-01-01,intake,cat,,,
+    C2,2026-01-01,placement,,,,Ng
+    C2,2026-01-21,transfer,,,,
+    C2,2026-01-21,intake,,,,
+    C2,2026-01-31,placement,,,,Lee
+    C2,2026-01-31,adoption,,,,
+    C3,2026-02-01,intake,cat,,,
+    C3,2026-02-01,return,,,,
+    C3,2026-02-02,placement,,,,Ortiz
+    C3,2026-10-01,return,,,,
+    C3,2026-10-01,placement,,,,Kim
+    """
+  with_records(rows, () => {
+    scenarios.move_clock(24h * 90)  // The as-of date can't be in the future.
+    expect run_command("in.csv --as-of 2026-09-01") == CommandResult {
+      stdout: """
+        6 stays as of 2026-09-01
+
+        Species  Age          Stays  adopted  returned  transferred  died  still waiting
+        cat      age unknown      6        2         1            1     0              2
+
+        Chance of adoption
+        Species  Age          by day 30  by day 90  by day 180  by day 365  Median wait
+        cat      age unknown        16%        33%         33%           -  not reached
+
+        2 animals have been waiting for 90 days or more
+        Chances of adoption come from the longer stays of the same species and age.
+        Animal  Species  Age          Home     Waited  Next 30 days  Next 90 days  Median ahead     Based on
+        C3      cat      age unknown  Ortiz  211 days             -             -   not reached     no stays
+        C1      cat      age unknown  Kim    184 days             -             -   not reached  only 1 stay
+
+        """,
+      stderr: "how-long: left out 2 rows dated after 2026-09-01, first on line 15\n",
+    }
+  })
+}
