@@ -60,6 +60,14 @@ pub fn join(events: [Event], as_of: Date) -> List<Stay> {
   // However many homes an animal has had, it takes a handover for it to have another stay.
   claim if succeeds { result.size <= 1 + handovers(events) }
 
+  // A placement never starts a stay on the day that the last one ended.
+  claim if succeeds {
+    every at in 1..result.size {
+      turns(events, as_of)[2 * at].kind != :placement
+        or days_between(result[at - 1].start, result[at].start) != result[at - 1].days
+    }
+  }
+
   // No stay is lost, doubled or made up, and each has the start, length and outcome on record.
   claim if succeeds { result.map(stay => stay.span()) == on_record(events, as_of) }
 

@@ -74,8 +74,9 @@ test "an event that contradicts the earlier ones is refused" {
   expect refusal([(1, :intake), (2, :death), (3, each(Kind.all))]).starts_with("3: ")
 }
 
-test "leaving out the moves changes no stay's start, length or outcome" (steps: List<(u8, Kind)>) {
-  // Steps that contradict the history so far are skipped, so that histories get long.
+// Each step comes so many days after the last. One that contradicts the history so far is skipped,
+// so that histories get long. Returns the events, and the last step's date.
+fn history(steps: [(u8, Kind)]) -> (List<Event>, Date) {
   var events = List<Event>(), date = 0
   for (gap, kind) in steps {
     date += gap
@@ -83,5 +84,30 @@ test "leaving out the moves changes no stay's start, length or outcome" (steps: 
     _ = join(events, day(date)) catch Problem(_) { _ = events.pop() }
   }
 
-  expect join(events, day(date)) == join(events.filter(event => event.kind != :move), day(date))
+  (events, day(date))
+}
+
+test "leaving out the moves changes no stay's start, length or outcome" (steps: List<(u8, Kind)>) {
+  (events, as_of) = history(steps)
+  expect join(events, as_of) == join(events.filter(event => event.kind != :move), as_of)
+}
+
+type Gap = u8 where it <= 1
+
+test "a row that's repeated, or swapped with the next of its day, is refused or changes no stay" (
+  steps: List<(Gap, Kind)>,
+) {
+  (events, as_of) = history(steps.map(((gap, kind)) => (u8(gap), kind)))
+  var slips = List<List<Event>>()
+  for at, event in events {
+    slips.push(events[..at + 1] + events[at..])
+    if events.get(at + 1) is some(next) and next.date == event.date {
+      slips.push(events[..at] + [next, event] + events[at + 2..])
+    }
+  }
+
+  for slipped in slips {
+    misread = join(slipped, as_of) catch Problem(_) { continue }
+    expect misread == join(events, as_of)
+  }
 }
