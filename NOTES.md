@@ -27,6 +27,7 @@
 16. Valid CSV gives the same figures whatever its ignored columns hold, and wherever it has blank
     rows.
 17. A file that begins with a header of records is never saved over.
+18. A placement never starts a stay on the day that the animal's last stay ended.
 
 ## Other rules
 - Both kinds of return are accepted. A return of an animal in care, to its owner or the shelter,
@@ -42,8 +43,8 @@
   Events after that date are left out, with a warning, though their rows may still give a species,
   a birth date or a name. The date can't be later than today.
 - One animal's rows for one day happen in the file's order, even in a newest-first file.
-- An intake or a placement starts a new stay once an adoption, a return or a transfer has ended the
-  last. Nothing follows a death.
+- Once an adoption, a return or a transfer has ended a stay, an intake starts a new one, and so does
+  a placement on a later day. Nothing follows a death.
 - A placement after an adopter's return continues the stay that the return began. One that names the
   home that the animal is already in changes nothing.
 - If a roster leaves out an adoption between two placements, they count as one long stay.

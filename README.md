@@ -77,6 +77,15 @@ details only need to be on one of its rows.
 Rows can be in any order of dates, but an animal's rows for one day happen in the file's order, even
 in a newest-first file. So put those rows oldest first, such as an intake above that day's move.
 
+Two pairs of rows can be misread, so among an animal's rows for one day, up to the as-of date, these
+are refused:
+- a `placement` straight after the row that ended a stay;
+- a `return` straight after a `placement` or another `return`.
+
+To mend such a day, put its rows oldest first, or remove a `return` that's repeated or only changes
+homes. If it really happened so, use `intake` for the row that starts a stay, and `move` for a
+placement that only changes homes.
+
 An event before 1980-01-01, or a birth date before 1910-01-01, is refused in any row, even one after
 the as-of date. If a birth date is unknown, leave the cell empty. These limits can't catch a wrong
 date that's later, such as 2015 for 2025, or a placeholder birth date of 1970-01-01.
@@ -94,9 +103,9 @@ C1,2026-02-04,adoption,,
 
 | If the animal | Its placement |
 |-|-|
-| is new, or has left by adoption, return or transfer | starts a stay, with that date as its first day. |
+| is new, or left on an earlier day by adoption, return or transfer | starts a stay, with that date as its first day. |
 | is already in care | only changes its home, as a move does. |
-| has died | is refused. |
+| left that same day and isn't back in care, or has died | is refused. |
 
 A placement with no home is refused in any row, even one after the as-of date. An intake can't
 follow a placement in the same stay, so if they're on one day, put the intake first.

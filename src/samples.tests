@@ -120,15 +120,21 @@ fn Visit.dated_moves(self, start: Int) -> List<(Int, Move)> {
   @moves.sorted_by(move => move.after).map(move => (start + min(move.after, @days), move))
 }
 
-// Returns each row with its day. A home is named for the day that the animal reached it.
+// Returns each row with its day. A home is named for the day that the animal reached it. Where a
+// placement or a return would get its day refused, the row is an intake or a move.
 fn Story.rows(self, id: Int) -> List<(Int, Text)> {
   var events = List<(Int, Text)>(), was_adopted = false
   for (start, visit) in @timeline() {
-    usual: Str = if visit.is_placement { "placement" } else { "intake" }
-    arrival = if was_adopted and visit.is_return { "return" } else { usual }
+    moves = visit.dated_moves(start)
+    return_day: Int? = if visit.outcome == :returned { start + visit.days } else { none }
+    var arrival: Str = "intake"
+    if visit.is_placement and events.last()?.0 != start { arrival = "placement" }
+    if visit.is_return and was_adopted { arrival = "return" }
+    if moves.is_empty() and return_day == start { arrival = "intake" }
     events.push((start, "{arrival},{@species.name},{@born()},h{start}"))
-    for (day, move) in visit.dated_moves(start) {
-      events.push((day, "{if move.is_placement { "placement" } else { "move" }},,,h{day}"))
+    for at, (day, move) in moves {
+      is_placement = move.is_placement and not (at == moves.size - 1 and return_day == day)
+      events.push((day, "{if is_placement { "placement" } else { "move" }},,,h{day}"))
     }
 
     if visit.outcome is some(end) { events.push((start + visit.days, "{event_word(end)},,,")) }

@@ -35,7 +35,7 @@ table is_arrival(kind: Kind, last_outcome: Outcome?) -> Bool {
 }
 
 // Returns the stays as they stood at the end of the day `as_of`. Fails with the first event that
-// contradicts the ones before it.
+// contradicts the ones before it, or leaves its day open to misreading.
 pub fn join(events: [Event], as_of: Date) -> List<Stay> {
   // A stay only starts on the day of an intake, a return or a placement.
   claim if succeeds {
@@ -61,12 +61,7 @@ pub fn join(events: [Event], as_of: Date) -> List<Stay> {
   claim if succeeds { result.size <= 1 + handovers(events) }
 
   // A placement never starts a stay on the day that the last one ended.
-  claim if succeeds {
-    every at in 1..result.size {
-      turns(events, as_of)[2 * at].kind != :placement
-        or days_between(result[at - 1].start, result[at].start) != result[at - 1].days
-    }
-  }
+  claim if succeeds { is_never_placed_on_leaving(result, turns(events, as_of)) }
 
   // No stay is lost, doubled or made up, and each has the start, length and outcome on record.
   claim if succeeds { result.map(stay => stay.span()) == on_record(events, as_of) }
@@ -78,7 +73,7 @@ pub fn join(events: [Event], as_of: Date) -> List<Stay> {
     }
   }
 
-  // A history is refused just when it can't have happened, by the line of the first event at fault.
+  // A history is refused just when an event can't follow those before it, by the first one's line.
   claim succeeds == is_possible(events, as_of)
   claim if fails Problem(problem) {
     any at, event in events {
@@ -92,10 +87,13 @@ pub fn join(events: [Event], as_of: Date) -> List<Stay> {
   for at, event in events {
     invariant are_paired(stays, turns(events[..at], as_of), as_of)
     invariant is_possible(events[..at], as_of)
+    invariant is_never_placed_on_leaving(stays, turns(events[..at], as_of))
     invariant stays.size
       <= handovers(events[..at]) + if last_outcome(stays) is none | some(:died) { 1 } else { 0 }
 
-    if days_between(event.date, as_of) >= 0 { apply(edit stays, event, as_of) }
+    if days_between(event.date, as_of) < 0 { continue }
+    if can_be_misread(events[..at], stays, event) { fail misreading(events[at - 1], stays, event) }
+    apply(edit stays, event, as_of)
   }
 
   stays
@@ -196,8 +194,13 @@ pub spec fn is_possible(events: [Event], as_of: Date) -> Bool {
 // An event after `as_of` is left out, so it contradicts nothing.
 spec fn can_follow(earlier: [Event], event: Event, as_of: Date) -> Bool {
   if days_between(event.date, as_of) < 0 { return true }
+  if event.kind == :returning and earlier.last()?.date == event.date {
+    if earlier.last()?.kind is some(:placement) | some(:returning) { return false }
+  }
+
   all = turns(earlier, as_of)
   if all.size % 2 == 1 { return event.kind != :intake }
+  if event.kind == :placement and all.last()?.date == event.date { return false }
   match all.last()?.kind {
     some(:death) => false
     some(:adoption) => event.kind is :intake | :placement | :returning
@@ -213,6 +216,13 @@ spec fn are_paired(stays: [Stay], all: [Event], as_of: Date) -> Bool {
   stays.size == (all.size + 1) / 2
     and (every at, stay in stays { stay.span() == span_from(all, 2 * at, as_of) })
     and (every at, stay in stays { (stay.outcome is none) == (2 * at + 1 == all.size) })
+}
+
+spec fn is_never_placed_on_leaving(stays: [Stay], all: [Event]) -> Bool {
+  every at in 1..stays.size {
+    all.get(2 * at)?.kind != :placement
+      or days_between(stays[at - 1].start, stays[at].start) != stays[at - 1].days
+  }
 }
 
 spec fn is_backed_by(stay: Stay, events: [Event], as_of: Date) -> Bool {
@@ -241,13 +251,16 @@ fn apply(edit stays: List<Stay>, event: Event, as_of: Date) {
   }
 
   if not is_in_care(stays) {
-    if not is_arrival(event.kind, last_outcome(stays)) { fail contradiction(stays, event) }
+    if not is_arrival(event.kind, last_outcome(stays)) {
+      fail contradiction(event, whereabouts(stays))
+    }
+
     days = days_between(event.date, as_of)
     stays.push(Stay { start: event.date, days, outcome: none, home: event.home })
     return
   }
 
-  if event.kind == :intake { fail contradiction(stays, event) }
+  if event.kind == :intake { fail contradiction(event, whereabouts(stays)) }
   edit stay = stays[stays.size - 1]
   if outcome_of(event.kind) is some(outcome) {
     stay.outcome = outcome
@@ -259,20 +272,42 @@ fn apply(edit stays: List<Stay>, event: Event, as_of: Date) {
 
 fn last_outcome(stays: [Stay]) -> Outcome? { (try stays.last()).outcome }
 
-fn contradiction(stays: [Stay], event: Event) -> Problem {
-  state = match stays.last() {
-    none => "has no intake or placement before it"
-    some(stay) => match stay.outcome {
-      none => "has been in care since {stay.start} (a change of home is a \"move\")"
-      some(outcome) => {
-        left = stay.start.plus_days(stay.days) else panic("a stay ends on a record's date")
-        "already left on {left} ({outcome.label})"
-      }
-    }
+// A placement and a return each have two meanings, and only the rows before them say which. So
+// within a day, where rows may be backwards or repeated, these pairs don't settle what happened.
+fn can_be_misread(earlier: [Event], stays: [Stay], event: Event) -> Bool {
+  previous = earlier.last() else return false
+  stay = stays.last() else return false
+  match event.kind {
+    :placement => stay.outcome is not none and days_between(stay.start, event.date) == stay.days
+    :returning => previous.date == event.date and previous.kind is :placement | :returning
+    :intake | :move | :adoption | :transfer | :death => false
+  }
+}
+
+const how_to_mend = `put the day's rows oldest first, remove a "return" that's repeated or only`
+  + ` changes homes, or, if it really happened so, use "intake" or "move"`
+
+fn misreading(previous: Event, stays: [Stay], event: Event) -> Problem {
+  reason: Text = if event.kind == :returning {
+    "has a {previous.kind.word} just before it that day, on line {previous.line}"
+  } else {
+    whereabouts(stays)
   }
 
+  contradiction(event, "{reason} ({how_to_mend})")
+}
+
+fn whereabouts(stays: [Stay]) -> Text {
+  stay = stays.last() else return "has no intake or placement before it"
+  outcome =
+    stay.outcome else return "has been in care since {stay.start} (a change of home is a \"move\")"
+  left = stay.start.plus_days(stay.days) else panic("a stay ends on a record's date")
+  "already left on {left} ({outcome.label})"
+}
+
+fn contradiction(event: Event, reason: Str) -> Problem {
   Problem {
     line: event.line,
-    message: "this {event.kind.word} on {event.date} can't be right, as the animal {state}",
+    message: "this {event.kind.word} on {event.date} can't be right, as the animal {reason}",
   }
 }

@@ -74,6 +74,25 @@ test "an event that contradicts the earlier ones is refused" {
   expect refusal([(1, :intake), (2, :death), (3, each(Kind.all))]).starts_with("3: ")
 }
 
+test "a placement can't start a stay on the day that the last ended, but an intake can" {
+  start = [(1, Kind.intake), (3, each(Kind.adoption, Kind.returning, Kind.transfer))]
+  expect refusal(start + [(3, :placement)]).contains(how_to_mend)
+  expect joined(start + [(3, :intake)])[1..] == ["3+97 waiting h3"]
+  expect joined(start + [(4, :placement)])[1..] == ["4+96 waiting h4"]
+}
+
+test "a return can't come straight after that day's placement or return, but can after a move" {
+  start = [(1, Kind.intake), (2, Kind.adoption), (3, each(Kind.placement, Kind.returning))]
+  expect refusal(start + [(3, :returning)]).contains(how_to_mend)
+  expect joined(start + [(3, :move), (3, :returning)])[1..] == ["3+0 returned h3"]
+  expect joined(start + [(4, :returning)])[1..] == ["3+1 returned h3"]
+}
+
+test "a day that's impossible as well as backwards or repeated gets the same advice" {
+  expect refusal([(1, :intake), (3, :death), (3, :placement)]).contains(how_to_mend)
+  expect refusal([(1, :intake), (3, :returning), (3, :returning)]).contains(how_to_mend)
+}
+
 // Each step comes so many days after the last. One that contradicts the history so far is skipped,
 // so that histories get long. Returns the events, and the last step's date.
 fn history(steps: [(u8, Kind)]) -> (List<Event>, Date) {
@@ -88,8 +107,20 @@ fn history(steps: [(u8, Kind)]) -> (List<Event>, Date) {
 }
 
 test "leaving out the moves changes no stay's start, length or outcome" (steps: List<(u8, Kind)>) {
-  (events, as_of) = history(steps)
-  expect join(events, as_of) == join(events.filter(event => event.kind != :move), as_of)
+  on_one_day = steps.map(((_, kind)) => (u8(0), kind))
+  (events, as_of) = history(each(steps, on_one_day))
+  rest = events.filter(event => event.kind != :move)
+
+  // A move may be all that kept a return apart from that day's placement or other return.
+  for at in 1..rest.size {
+    (one, next) = (rest[at - 1], rest[at])
+    if one.date == next.date and one.kind is :placement | :returning and next.kind == :returning {
+      expect join(rest, as_of) fails Problem(_)
+      return
+    }
+  }
+
+  expect join(events, as_of) == join(rest, as_of)
 }
 
 type Gap = u8 where it <= 1
