@@ -2,8 +2,8 @@ import ./findings { Question }
 import ./records
 import ./report
 import ./samples { Days, Drawn, Sample, Visit }
-import ./shelter
-import ./stays { Outcome }
+import ./shelter { Age, Guest }
+import ./stays { Outcome, Stay }
 
 const as_of = Date { year: 2025, month: 1, day: 31 }
 
@@ -380,7 +380,7 @@ fn Label.bounds(self) -> Bounds {
 
   across = 0.56 * size * F64(@words.size)
   anchor = if classes.has("end") { 1.0 } else if classes.has("middle") { 0.5 } else { 0.0 }
-  left = (@x.to_float() else panic("x is a number")) - anchor * across
+  left = @left() - anchor * across
   baseline = @y.to_float() else panic("y is a number")
   Bounds { left, right: left + across, top: baseline - 0.9 * size, bottom: baseline + 0.25 * size }
 }
@@ -425,4 +425,82 @@ test "no text overlaps when a species has all eight groups" {
 
 test "no text overlaps, whichever groups there are" (drawn: Drawn) {
   expect_no_overlap(draw(drawn.each_sample().findings(), none))
+}
+
+// These are Arial's own widths, in thousandths of the font's size, and not the chart's estimate.
+const arial: [(Int, Str)] = [
+  (191, "'"),
+  (222, "ijlł’"),
+  (260, "|"),
+  (278, " !,./:;I[\\]ftí"),
+  (333, "()-`r"),
+  (334, "\{}"),
+  (355, `"`),
+  (389, "*"),
+  (469, "^"),
+  (500, "Jcksvxyz"),
+  (556, "#$0123456789?L_abdeghnopqué"),
+  (584, "+<=>~"),
+  (611, "FTZßø"),
+  (625, "ъ"),
+  (667, "&ABEKPSVXYÉ"),
+  (690, "π"),
+  (722, "CDHNRUw"),
+  (778, "GOQÖ"),
+  (823, "щ"),
+  (833, "Mm"),
+  (889, "%"),
+  (944, "WŴ"),
+  (1000, "…Æ"),
+  (1010, "Ю"),
+  (1015, "@"),
+]
+
+// Browsers take these from other fonts.
+const fallback: [(Int, Str)] = [(1000, "猫"), (1245, "🐶")]
+
+fn Label.text(self) -> Text {
+  @words
+    .replace("&lt;", "<")
+    .replace("&gt;", ">")
+    .replace("&quot;", `"`)
+    .replace("&#39;", "'")
+    .replace("&amp;", "&")
+}
+
+fn Label.left(self) -> F64 { @x.to_float() else panic("x is a number") }
+
+fn Label.right_in_arial(self) -> F64 {
+  widths = @text().char_list().map(character => {
+    (thousandths, _) = (arial + fallback).first_where(row => row.1.contains("{character}"))
+      else panic("its width is listed")
+    thousandths
+  })
+
+  @left() + 0.013 * F64(widths.sum())
+}
+
+// Charts one resident, and returns its three labels. Each has to end before the next column.
+fn labels_in_columns(
+  id: Str,
+  name: Str,
+  species: Str,
+  home: Str,
+  age: Age = :unknown,
+) -> List<Text> {
+  stay = Stay { start: as_of, days: 0, outcome: none, home }
+  guest = Guest { id, name, species, age, stay }
+  labels = labels_in(draw(Findings([guest], Question { as_of, long_term: 0 }), none))
+  [headings, cells] = labels.chunks_by(label => label.y[..]).list().last_items(2)
+    else panic("the residents come last")
+  for at in 0..3 {
+    expect cells[at].right_in_arial() + 2.0 <= headings[at + 1].left()
+  }
+
+  cells[..3].map(cell => cell.text())
+}
+
+test "a name and a home in capitals stay in their columns" {
+  expect labels_in_columns("A1234568", "BUTTERSCOTCH", "dog", "HOMEWARD BOUND")
+    == ["A1234568 BUTTERS…", "dog, age unknown", "HOMEWAR…"]
 }
