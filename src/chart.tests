@@ -504,3 +504,45 @@ test "a name and a home in capitals stay in their columns" {
   expect labels_in_columns("A1234568", "BUTTERSCOTCH", "dog", "HOMEWARD BOUND")
     == ["A1234568 BUTTERS…", "dog, age unknown", "HOMEWAR…"]
 }
+
+fn expect_whole_or_shortened(shown: Str, whole: Str) {
+  expect shown == whole
+    or (shown.strip_suffix("…") is some(start) and start.size > 0 and whole.starts_with(start))
+}
+
+fn expect_to_fit(id: Str, name: Str, species: Str, home: Str, age: Age) {
+  shown = labels_in_columns(id, name, species, home, age)
+  expect_whole_or_shortened(shown[0], "{id} {name}")
+  expect shown[1].ends_with(", {age.label}")
+  expect_whole_or_shortened(shown[1].trim_suffix(", {age.label}"), species)
+  expect_whole_or_shortened(shown[2], home)
+}
+
+const characters: List<Char> = (arial + fallback).flat_map(row => row.1.char_list())
+
+test "a resident's labels stay in their columns, even if they're all one character" {
+  run = "{each(characters)}".repeat(80)
+  expect_to_fit(run, run, run, run, :senior)
+}
+
+type RunLength = Int where 1 <= it <= 12
+type Runs = List<(u8, RunLength)> where it.size > 0
+
+fn spelled(runs: Runs) -> Text {
+  runs.map(((at, times)) => "{characters[Int(at) % characters.size]}".repeat(times)).join("")
+}
+
+test "a resident's labels stay in their columns, whatever they say" (
+  id: Runs,
+  name: Runs,
+  species: Runs,
+  home: Runs,
+  age: Age,
+) {
+  expect_to_fit(spelled(id), spelled(name), spelled(species), spelled(home), age)
+}
+
+test "ordinary labels aren't shortened" {
+  expect labels_in_columns("A1234568", "Butterscotch", "guinea pig", "García-Pérez", :senior)
+    == ["A1234568 Butterscotch", "guinea pig, 8 years and up", "García-Pérez"]
+}
