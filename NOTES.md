@@ -60,7 +60,7 @@
 - Blank rows are skipped. Any other row needs as many cells as the header.
 - If an animal's rows give different names, the last in the file is used. A move that names no home
   leaves the home blank.
-- The chart shortens a long id, name, species or home in the residents' table. The summary doesn't.
+- In the chart, a resident's id and name share a column, so a long id leaves no room for the name.
 - Animals with no birth date form their own group, "age unknown". Case doesn't matter in a species,
   but it does in an animal's id. Any other difference, as in "cat" and "cats", makes another species.
 - In the daily CSV, the outcomes' counts are for that day alone, `waiting` is those whose wait so

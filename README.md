@@ -119,6 +119,11 @@ follow a placement in the same stay, so if they're on one day, put the intake fi
 - A **dash** means that the records don't reach that far. A resident's chance is a dash if its wait
   so far, plus the 30 or 90 days, is past the end of its group's estimate.
 
+In the chart, a resident's id, name, species or home is shortened with "…" if it may not fit its
+column. The summary keeps them whole. Widths are a cautious estimate, based on Arial, so a label may
+be cut sooner than it needs to be. A much wider font, or a rare character that's wider than an
+emoji, can still overflow.
+
 Each group's **span** is the days from the start of its earliest stay to the as-of date. Its
 figures, lines and bands end as follows, even if `--days` makes the axis longer.
 

@@ -502,7 +502,7 @@ fn labels_in_columns(
 
 test "a name and a home in capitals stay in their columns" {
   expect labels_in_columns("A1234568", "BUTTERSCOTCH", "dog", "HOMEWARD BOUND")
-    == ["A1234568 BUTTERS…", "dog, age unknown", "HOMEWAR…"]
+    == ["A1234568 BUTTERS…", "dog, age unknown", "HOMEWARD…"]
 }
 
 fn expect_whole_or_shortened(shown: Str, whole: Str) {

@@ -335,6 +335,14 @@ test "--long-term reaches the chart, where equal waits are listed by id" with sc
   })
 }
 
+test "the chart shortens a resident's labels, and the summary keeps them whole" with scenarios {
+  with_records("A1234568,2026-01-01,placement,dog,,BUTTERSCOTCH,HOMEWARD BOUND\n", () => {
+    expect chart_labels("--long-term 0", "animal") == ["A1234568 BUTTERS…"]
+    expect summary("--long-term 0").last() is some(row)
+      and row.starts_with("A1234568 BUTTERSCOTCH|dog|age unknown|HOMEWARD BOUND|")
+  })
+}
+
 test "the chart is saved, but never over the records" with scenarios {
   rows = "A,2025-01-01,intake,cat,,,\n"
   with_records(rows, () => {

@@ -1,10 +1,11 @@
 // The table of long-term residents, with a bar for each one's wait so far and median wait ahead.
 import markup
-import unicode
+import ./lettering
 import ./residents { Resident }
 import ./svg
 
 const row_height = 24.0
+const column_gap = 4.0
 
 // Positions are measured from the table's left edge.
 const group_start = 165.0
@@ -40,12 +41,15 @@ fn headings(left: F64, y: F64) -> Html {
 fn row(left: F64, y: F64, resident: Resident, day_width: F64) -> Html {
   guest = resident.guest
   color = guest.age.name
-  group = "{unicode.truncate(guest.species, 11)}, {guest.age.label}"
+  age = ", {guest.age.label}"
+  title = fitted(guest.title(), 0.0, group_start)
+  species = fitted(guest.species, group_start, home_start - lettering.width(age))
+  home = fitted(guest.stay.home, home_start, bar_start)
   waited = day_width * F64(guest.stay.days)
   var out = Html.join([
-    svg.text(left, y, "animal", unicode.truncate(guest.title(), 21)),
-    svg.text(left + group_start, y, color, group),
-    svg.text(left + home_start, y, "quiet", unicode.truncate(guest.stay.home, 13)),
+    svg.text(left, y, "animal", title),
+    svg.text(left + group_start, y, color, species + age),
+    svg.text(left + home_start, y, "quiet", home),
     svg.rectangle(left + bar_start, y - 10.0, waited, 11.0, color),
     figures(left, y, "figure end", resident.figures()),
   ])
@@ -55,6 +59,10 @@ fn row(left: F64, y: F64, resident: Resident, day_width: F64) -> Html {
   }
 
   out
+}
+
+fn fitted(words: Str, start: F64, end: F64) -> Text {
+  lettering.shorten(words, end - start - column_gap)
 }
 
 fn figures(left: F64, y: F64, class: Str, cells: [Text]) -> Html {
