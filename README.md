@@ -74,6 +74,12 @@ an animal in care ends its stay, and one after an adoption starts a new stay. Th
 are optional, except that a placement needs its `home`. Extra ones are ignored, and an animal's
 details only need to be on one of its rows.
 
+One id is always one animal. If two animals share an id, their rows are joined into one history,
+even if their names differ.
+
+Waits are counted up to the latest row. So a roster with no recent row needs `--as-of`, with today's
+date, or its residents' waits are cut short, and they may not be listed.
+
 Rows can be in any order of dates, but an animal's rows for one day happen in the file's order, even
 in a newest-first file. So put those rows oldest first, such as an intake above that day's move.
 
@@ -116,6 +122,8 @@ follow a placement in the same stay, so if they're on one day, put the intake fi
 - **Animals remaining** on a day are the stays that lasted at least that long. Arrival is day 0.
 - A resident's **median ahead** is the further wait by which half of the longer stays of its species
   and age are adopted. "Based on" counts those stays. With only a few, the figures can be far off.
+- **Based on**, for a resident or a change, includes waiting stays that haven't reached the figure's
+  day. So "100%" based on "13 stays" can rest on one adoption.
 - A **dash** means that the records don't reach that far. A resident's chance is a dash if its wait
   so far, plus the 30 or 90 days, is past the end of its group's estimate.
 
@@ -137,24 +145,25 @@ figures, lines and bands end as follows, even if `--days` makes the axis longer.
 The proofs begin with each animal's events, once they've been read from the file, and end with the
 figures, before they're written out. They cover the runs that finish.
 
-They show that the figures follow from the records, and not that the records are right. A repeated
-`return`, a missing adoption, a slip in a placement's id, or one day's rows in the wrong order can
-still make a possible history. That's counted as it's written, with no warning.
+They show that the figures follow from the records, and not that the records are right. A missing
+adoption, a slip in a placement's id, or three of a day's rows written backwards can still make a
+possible history. That's counted as it's written, with no warning.
 
 Proved:
 - **Bad rows.** No event before 1980, birth date before 1910 or placement with an empty home is ever
   used. That each such row is refused by its line, that good rows are accepted, and that a home of
   only spaces counts as empty, is only tested.
 - **Stays.** An animal's events are taken in date order, up to the as-of date. When it isn't in care,
-  an intake, a placement or an adopter's return starts exactly one stay. The next adoption, return,
-  transfer or death ends it, on that day and with that outcome. With none of those, it's still
-  waiting, and runs to the as-of date.
+  an intake, a placement or an adopter's return starts exactly one stay, unless it's refused. The
+  next adoption, return, transfer or death ends it, on that day and with that outcome. With none of
+  those, it's still waiting, and runs to the as-of date.
 - **Changing homes.** A move or a placement of an animal in care is accepted, and changes only its
-  home. An animal only gets another stay after an adoption, a return or a transfer. So a change of
-  homes that's written as a `return` and then a `placement` does make two stays.
+  home. An animal only gets another stay after an adoption, a return or a transfer, and a placement
+  never starts one on the day that the last ended. But a change of homes that's written as a
+  `return`, and a `placement` on a later day, does make two stays.
 - **Contradictions.** An animal's events up to the as-of date are refused just when one can't follow
-  those before it, such as an intake while it's in care, or anything after its death. Then no stays
-  are counted at all.
+  those before it, such as an intake while it's in care, anything after its death, or the second row
+  of a pair that can be misread. Then no stays are counted at all.
 - **Groups.** A stay that began before `--from` is counted as left out. Each other stay is in exactly
   one group, with its length and outcome unchanged. That's the group of its species, its age on
   arrival and, with `--split`, the period of its first day.
@@ -183,7 +192,9 @@ to 1.
 
 Only tested:
 - Reading the file, and refusing a bad row, or details that disagree, such as two birth dates.
-- Keeping an animal's rows for one day in the file's order.
+- That blank rows, and what ignored columns hold, change no figure, with any separator.
+- Keeping an animal's rows for one day in the file's order, and that repeating one, or swapping it
+  with the next, is refused or changes no stay.
 - The messages and their line numbers, an animal's name and latest home, and the order of the rows
   in each table.
 - Passing on the options, and refusing to save over a file of records.
@@ -192,6 +203,7 @@ Only tested:
   species, ages, placements and repeat stays, and read back the counts under the axis, with and
   without `--days`, and the curves, bands, medians and tables. Each shelter is tried with and without
   `--from` and `--split`.
-- That no text in the chart overlaps, by an estimate of each label's width.
+- That no text in the chart overlaps, by an estimate of each label's width, and that a resident's
+  labels stay in their columns, by Arial's own widths.
 
 The shares are also compared with two separate models, one of them on 100,000 animals.
