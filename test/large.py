@@ -1,7 +1,7 @@
 #!/usr/bin/env python3
 """Runs the built program on 100,000 animals, and checks the chart's counts and medians, and each
 day's shares, against the stays that the records were made from. It does that with and without
---from and --split, and for a roster that has a placement for each intake and move."""
+--from and --split, and for a roster that has placements for its intakes and moves."""
 import csv
 import os
 import random
@@ -37,8 +37,9 @@ def make_records():
     return rows, stays
 
 
-def as_roster(animal, day, event, *details):
-    if event in OUTCOMES:
+def as_roster(returns, animal, day, event, *details):
+    # A return can't come straight after that day's placement, so such a move is left as it is.
+    if event in OUTCOMES or (event == "move" and (animal, day) in returns):
         return animal, day, event, *details, ""
     return animal, day, "placement", *details, f"home of {day}"
 
@@ -102,7 +103,8 @@ for species, age, start, end in all_stays:
     if start >= FROM:
         by_period[species, age, "before" if start < SPLIT else "since"][end] += 1
 
-roster = [as_roster(*row) for row in all_rows]
+all_returns = {(animal, day) for animal, day, event, *_ in all_rows if event == "return"}
+roster = [as_roster(all_returns, *row) for row in all_rows]
 for records in [(HEADER, all_rows), (HEADER + ["home"], roster)]:
     write_records(*records)
     check(whole, ["species", "age"])
