@@ -6,10 +6,10 @@ import ./samples
 
 const header = "animal,date,event,species,born,name,home\n"
 
-// Runs a scene on 2026-06-15, with these rows in in.csv.
-fn with_records(rows: Str, scene: fn()) {
-  scenarios.run(main, autostart: false, files: [("in.csv", header + rows)], () => {
-    noon = time.parse("2026-06-15T12:00:00Z") else panic("that's a time")
+// Runs a scene with this file as in.csv. By default, today is later than every test's records.
+fn with_records(file: Str, scene: fn(), today: Str = "2027-01-01") {
+  scenarios.run(main, autostart: false, files: [("in.csv", file)], () => {
+    noon = time.parse("{today}T12:00:00Z") else panic("that's a time")
     scenarios.move_clock(noon - Clock.now())
     scene()
   })
@@ -17,7 +17,7 @@ fn with_records(rows: Str, scene: fn()) {
 
 test "records come from a file or from standard input" with scenarios {
   rows = "A,2025-01-01,intake,cat,,,\n"
-  with_records(rows, () => {
+  with_records(header + rows, () => {
     expect run_command("in.csv") == CommandResult {
       stdout: """
         1 stay as of 2025-01-01
@@ -39,7 +39,7 @@ test "records come from a file or from standard input" with scenarios {
 }
 
 test "bad records exit with 1, and a file that can't be read with 2" with scenarios {
-  with_records(",2025-01-01,intake,cat,,,\n", () => {
+  with_records(header + ",2025-01-01,intake,cat,,,\n", () => {
     expect run_command("in.csv")
       == CommandResult { exit_code: 1, stderr: "how-long: line 2: the animal's id is missing\n" }
     expect run_command("-", input: concat([header, [0xe9]])) == CommandResult {
@@ -53,7 +53,7 @@ test "bad records exit with 1, and a file that can't be read with 2" with scenar
 }
 
 fn expect_refusal(rows: Str, message: Str, args: Str = "", exit_code: u8 = 1) {
-  with_records(rows, () => {
+  with_records(header + rows, () => {
     expect run_command("in.csv --chart out.svg --daily out.csv {args}")
       == CommandResult { exit_code, stderr: "how-long: {message}\n" }
     expect read_file("out.svg") is none and read_file("out.csv") is none
@@ -109,7 +109,7 @@ test "the earliest dates allowed are accepted" with scenarios {
     T1,1980-01-01,intake,tortoise,1910-01-01,,
     T1,1980-02-10,adoption,,,,
     """
-  with_records(rows, () => {
+  with_records(header + rows, () => {
     expect run_command("in.csv") == CommandResult {
       stdout: """
         1 stay as of 1980-02-10
@@ -129,7 +129,7 @@ test "the earliest dates allowed are accepted" with scenarios {
 }
 
 test "contradictions are reported for each animal" with scenarios {
-  with_records("B,2025-01-02,adoption,cat,,,\nA,2025-01-01,move,cat,,,\n", () => {
+  with_records(header + "B,2025-01-02,adoption,cat,,,\nA,2025-01-01,move,cat,,,\n", () => {
     expect run_command("in.csv") == CommandResult {
       exit_code: 1,
       stderr: """
@@ -142,21 +142,21 @@ test "contradictions are reported for each animal" with scenarios {
 }
 
 test "a record in the future is left out, with a warning" with scenarios {
-  with_records("A,2026-06-15,intake,cat,,,\nA,2026-06-16,adoption,,,,\n", () => {
+  with_records(header + "A,2026-06-15,intake,cat,,,\nA,2026-06-16,adoption,,,,\n", () => {
     result = run_command("in.csv")
     expect result.stdout.contains("1 stay as of 2026-06-15")
     expect result.stderr == "how-long: left out 1 row dated after 2026-06-15, first on line 3\n"
-  })
+  }, today: "2026-06-15")
 }
 
 test "--as-of may be any day from the first intake to today" with scenarios {
-  with_records("A,2025-01-01,intake,cat,,,\n", () => {
+  with_records(header + "A,2025-01-01,intake,cat,,,\n", () => {
     expect run_command("in.csv --as-of 2026-06-15").stdout.contains("1 stay as of 2026-06-15")
     expect run_command("in.csv --as-of 2026-06-16").exit_code == 2
     expect run_command("in.csv --as-of 2024-12-31").exit_code == 1
     expect run_command("-", input: header)
       == CommandResult { exit_code: 1, stderr: "how-long: no stay in the records has begun yet\n" }
-  })
+  }, today: "2026-06-15")
 }
 
 // Returns the lines of the summary, with a bar between cells.
@@ -173,7 +173,7 @@ test "the median waits for the animals that are still in care" with scenarios {
     B,2025-02-01,move,,,,
     B,2025-04-11,adoption,,,,
     """
-  with_records(rows, () => {
+  with_records(header + rows, () => {
     expect summary("--as-of 2025-04-10").has("cat|age unknown|33%|33%|-|-|not reached")
     expect summary().has("cat|age unknown|33%|33%|-|-|100 days")
   })
@@ -189,7 +189,7 @@ test "long-term residents are listed with the wait ahead, longest first" with sc
     D,2025-12-01,intake,cat,,,
     D,2025-12-31,adoption,,,,
     """
-  with_records(rows, () => {
+  with_records(header + rows, () => {
     expect summary().last_items(5) == [
       "2 animals have been waiting for 90 days or more",
       "Chances of adoption come from the longer stays of the same species and age.",
@@ -211,7 +211,7 @@ test "five days of records give no forecast for a year" with scenarios {
     C4,2025-01-02,intake,cat,,,
     C1,2025-01-06,transfer,,,,
     """
-  with_records(rows, () => {
+  with_records(header + rows, () => {
     expect run_command("in.csv --long-term 4") == CommandResult {
       stdout: """
         4 stays as of 2025-01-06
@@ -245,7 +245,7 @@ test "a span of 30 days gives a figure by day 30, and one of 29 doesn't" with sc
     D1,2025-01-12,adoption,,,,
     D2,2025-01-31,intake,dog,,,
     """
-  with_records(rows, () => {
+  with_records(header + rows, () => {
     expect run_command("in.csv --long-term 0") == CommandResult {
       stdout: """
         5 stays as of 2025-01-31
@@ -288,7 +288,7 @@ test "each group's estimate has its own end, by the as-of date" with scenarios {
     R1,2024-01-11,adoption,,,,
     R2,2025-06-10,intake,rabbit,,,
     """
-  with_records(rows, () => {
+  with_records(header + rows, () => {
     expect run_command("in.csv --as-of 2025-07-20 --long-term 10") == CommandResult {
       stdout: """
         8 stays as of 2025-07-20
@@ -329,14 +329,14 @@ fn chart_labels(args: Str, class: Str) -> List<Text> {
 }
 
 test "--long-term reaches the chart, where equal waits are listed by id" with scenarios {
-  with_records("B,2025-01-01,intake,cat,,,\nA,2025-01-01,intake,dog,,,\n", () => {
+  with_records(header + "B,2025-01-01,intake,cat,,,\nA,2025-01-01,intake,dog,,,\n", () => {
     expect chart_labels("--long-term 0", "animal") == ["A", "B"]
     expect chart_labels("--long-term 1", "animal").is_empty()
   })
 }
 
 test "the chart shortens a resident's labels, and the summary keeps them whole" with scenarios {
-  with_records("A1234568,2026-01-01,placement,dog,,BUTTERSCOTCH,HOMEWARD BOUND\n", () => {
+  with_records(header + "A1234568,2026-01-01,placement,dog,,BUTTERSCOTCH,HOMEWARD BOUND\n", () => {
     expect chart_labels("--long-term 0", "animal") == ["A1234568 BUTTERS…"]
     expect summary("--long-term 0").last() is some(row)
       and row.starts_with("A1234568 BUTTERSCOTCH|dog|age unknown|HOMEWARD BOUND|")
@@ -345,7 +345,7 @@ test "the chart shortens a resident's labels, and the summary keeps them whole" 
 
 test "the chart is saved, but never over the records" with scenarios {
   rows = "A,2025-01-01,intake,cat,,,\n"
-  with_records(rows, () => {
+  with_records(header + rows, () => {
     expect run_command("in.csv --chart out.svg") == run_command("in.csv")
     expect read_file("out.svg") is some(picture) and picture.starts_with("<svg ")
     expect run_command("in.csv --chart out.svg --days 0").exit_code == 2
@@ -362,7 +362,7 @@ test "--days and --as-of both reach the counts under the axis" with scenarios {
     B,2025-01-01,intake,cat,,,
     B,2025-03-01,transfer,,,,
     """
-  with_records(rows, () => {
+  with_records(header + rows, () => {
     counts = chart_labels("--days 3 --as-of 2025-01-10", "count middle unknown")
     expect counts.join(" ") == "3 3 2 1"
   })
@@ -376,7 +376,7 @@ test "the daily figures account for every stay, and overwrite no other file" wit
     B,2025-01-03,adoption,,,,
     C,2025-01-02,intake,cat,,,
     """
-  with_records(rows, () => {
+  with_records(header + rows, () => {
     expect run_command("in.csv --daily out.csv") == run_command("in.csv")
     expect read_file("out.csv") is some(sheet)
       and sheet.lines() == [
@@ -398,7 +398,7 @@ test "the records are never saved over, however they arrive" with scenarios {
   option = each("--chart", "--daily")
   target = each("in.csv", "./in.csv", "other.csv", "new")
   rows = "A,2025-01-01,intake,cat,,,\n"
-  with_records(rows, () => {
+  with_records(header + rows, () => {
     // This is the same size as the records, but is only an old output.
     scenarios.write_file("other.csv", "x".repeat(header.size + rows.size))
     result = run_command("{source} {option} {target}", input: header + rows)
@@ -422,8 +422,7 @@ test "records that were filtered into standard input aren't saved over" with sce
 
     """
   cats = file.lines().filter(line => not line.contains("dog")).join("\n")
-  with_records("", () => {
-    scenarios.write_file("in.csv", file)
+  with_records(file, () => {
     expect run_command("- --daily in.csv", input: cats) == clash
     expect read_file("in.csv") == file
   })
@@ -469,7 +468,7 @@ test "an output replaces a file just when that has no header of records" (file: 
   source = sim.one_of(["in.csv", "-"])
   outputs = sim.one_of(["--chart old --daily new", "--chart new --daily old"])
   rows = "A,2025-01-01,intake,cat,,,\n"
-  with_records(rows, () => {
+  with_records(header + rows, () => {
     scenarios.write_file("old", contents)
     result = run_command("{source} {outputs}", input: header + rows)
     if file.has_header_of_records() {
@@ -482,16 +481,19 @@ test "an output replaces a file just when that has no header of records" (file: 
 }
 
 test "an earlier chart and daily CSV can be replaced" with scenarios {
-  with_records("C1,2026-01-05,placement,cat,,,Lee\nC1,2026-02-04,adoption,cat,,,\n", () => {
-    expect run_command("in.csv --chart one --daily other").exit_code == 0
-    (picture, sheet) = (read_file("one"), read_file("other"))
-    expect run_command("in.csv --chart other --daily one") == run_command("in.csv")
-    expect read_file("other") == picture and read_file("one") == sheet
-  })
+  with_records(
+    header + "C1,2026-01-05,placement,cat,,,Lee\nC1,2026-02-04,adoption,cat,,,\n",
+    () => {
+      expect run_command("in.csv --chart one --daily other").exit_code == 0
+      (picture, sheet) = (read_file("one"), read_file("other"))
+      expect run_command("in.csv --chart other --daily one") == run_command("in.csv")
+      expect read_file("other") == picture and read_file("one") == sheet
+    },
+  )
 }
 
 test "one file for both outputs is refused before it's replaced" with scenarios {
-  with_records("A,2025-01-01,intake,cat,,,\n", () => {
+  with_records(header + "A,2025-01-01,intake,cat,,,\n", () => {
     scenarios.write_file("out", "last month's figures")
     expect run_command("in.csv --chart out --daily out").exit_code == 2
     expect read_file("out") == "last month's figures"
@@ -503,7 +505,7 @@ test "both outputs are saved if each has its own file, and otherwise nothing is"
   daily_file = each("in.csv", "old", "new")
   folder = each("", "./")
   rows = "A,2025-01-01,intake,cat,,,\n"
-  with_records(rows, () => {
+  with_records(header + rows, () => {
     scenarios.write_file("old", "last month's figures")
     result = run_command("in.csv --chart {chart_file} --daily {folder}{daily_file}")
     expect read_file("in.csv") == header + rows
@@ -530,7 +532,7 @@ test "--from leaves out earlier stays, but never a resident" with scenarios {
     C3,2025-02-10,adoption,,,,
     C4,2025-02-01,intake,cat,,,Lee
     """
-  with_records(rows, () => {
+  with_records(header + rows, () => {
     expect run_command("in.csv --as-of 2025-06-01 --from 2025-01-01") == CommandResult {
       stdout: """
         2 stays as of 2025-06-01
@@ -576,7 +578,7 @@ test "--from has to keep a stay" with scenarios {
 }
 
 test "--from may keep just the stay that began on its date" with scenarios {
-  with_records(six_cats, () => {
+  with_records(header + six_cats, () => {
     expect summary("--from 2026-03-01 --daily out.csv")[0] == "1 stay as of 2026-04-10"
     expect read_file("out.csv") is some(sheet)
       and sheet.lines()[1].starts_with("cat,1 to 7 years,0,1,")
@@ -618,7 +620,7 @@ test "--split needs a kept stay in each period" with scenarios {
 }
 
 test "--split adds a column for the period to the summary and the daily figures" with scenarios {
-  with_records(six_cats, () => {
+  with_records(header + six_cats, () => {
     expect summary("--split 2026-03-01 --daily out.csv")[3..6] == [
       "Species|Age|Period|Stays|adopted|returned|transferred|died|still waiting",
       "cat|1 to 7 years|before|5|4|0|1|0|0",
@@ -632,7 +634,7 @@ test "--split adds a column for the period to the summary and the daily figures"
 }
 
 test "only a stay's first day decides its period" with scenarios {
-  with_records(six_cats, () => {
+  with_records(header + six_cats, () => {
     expect run_command("in.csv --split 2026-01-01") == CommandResult {
       stdout: """
         6 stays as of 2026-04-10
@@ -668,7 +670,7 @@ test "each of an animal's stays is placed by its own start" with scenarios {
     D1,2026-01-30,adoption,,,,
     D3,2026-02-01,intake,dog,2020-01-01,,Lee
     """
-  with_records(rows, () => {
+  with_records(header + rows, () => {
     expect run_command("in.csv --as-of 2026-06-01 --from 2025-01-01 --split 2026-01-01")
       == CommandResult {
         stdout: """
@@ -750,8 +752,7 @@ test "a change needs both periods, and is based on the smaller" with scenarios {
     C2,2026-04-02,adoption,,,,
     C3,2026-06-01,intake,cat,2026-03-01,,Ng
     """
-  with_records(rows, () => {
-    scenarios.move_clock(24h * 60)  // The as-of date can't be in the future.
+  with_records(header + rows, () => {
     expect run_command("in.csv --as-of 2026-07-31 --from 2025-01-01 --split 2026-01-01")
       == CommandResult {
         stdout: """
@@ -795,7 +796,7 @@ test "the summary says when there's no change to show" with scenarios {
     C1,2025-11-01,adoption,,,,
     C1,2026-02-01,return,,,,Kim
     """
-  with_records(rows, () => {
+  with_records(header + rows, () => {
     expect run_command("in.csv --as-of 2026-03-03 --split 2026-01-01") == CommandResult {
       stdout: """
         2 stays as of 2026-03-03
@@ -820,13 +821,25 @@ test "the summary says when there's no change to show" with scenarios {
   })
 }
 
-// Runs the command on a file that has its own header.
 fn expect_summary(file: Str, args: Str, stdout: Str) {
-  with_records("", () => {
-    scenarios.write_file("in.csv", file)
+  with_records(file, () => {
     expect run_command("in.csv {args}") == CommandResult { stdout }
   })
 }
+
+const cat_adopted_in_30_days = """
+  1 stay as of 2026-02-04
+
+  Species  Age          Stays  adopted  returned  transferred  died  still waiting
+  cat      age unknown      1        1         0            0     0              0
+
+  Chance of adoption
+  Species  Age          by day 30  by day 90  by day 180  by day 365  Median wait
+  cat      age unknown       100%       100%        100%        100%      30 days
+
+  0 animals have been waiting for 90 days or more
+
+  """
 
 test "a placement needs no intake before it" with scenarios {
   file = """
@@ -834,20 +847,7 @@ test "a placement needs no intake before it" with scenarios {
     C1,2026-01-05,placement,cat,Lee
     C1,2026-02-04,adoption,,
     """
-  printed = """
-    1 stay as of 2026-02-04
-
-    Species  Age          Stays  adopted  returned  transferred  died  still waiting
-    cat      age unknown      1        1         0            0     0              0
-
-    Chance of adoption
-    Species  Age          by day 30  by day 90  by day 180  by day 365  Median wait
-    cat      age unknown       100%       100%        100%        100%      30 days
-
-    0 animals have been waiting for 90 days or more
-
-    """
-  expect_summary(file, "", printed)
+  expect_summary(file, "", cat_adopted_in_30_days)
 }
 
 test "one file can have intakes and placements, in any case" with scenarios {
@@ -964,8 +964,9 @@ test "a placement needs a home, even after the as-of date" with scenarios {
 }
 
 test "a placement is refused if there's no home column" with scenarios {
-  with_records("", () => {
-    expect run_command("-", input: "animal,date,event,species\nC1,2026-01-05,placement,cat\n")
+  file = "animal,date,event,species\nC1,2026-01-05,placement,cat\n"
+  with_records(file, () => {
+    expect run_command(each("in.csv", "-"), input: file)
       == CommandResult { exit_code: 1, stderr: "how-long: line 2: a placement needs a home\n" }
   })
 }
@@ -980,20 +981,7 @@ test "a note of several lines may have semicolons" with scenarios {
     C1,2026-02-04,adoption,,
 
     """
-  printed = """
-    1 stay as of 2026-02-04
-
-    Species  Age          Stays  adopted  returned  transferred  died  still waiting
-    cat      age unknown      1        1         0            0     0              0
-
-    Chance of adoption
-    Species  Age          by day 30  by day 90  by day 180  by day 365  Median wait
-    cat      age unknown       100%       100%        100%        100%      30 days
-
-    0 animals have been waiting for 90 days or more
-
-    """
-  expect_summary(file, "", printed)
+  expect_summary(file, "", cat_adopted_in_30_days)
 }
 
 test "a line of one space may come before notes with semicolons" with scenarios {
@@ -1087,8 +1075,7 @@ test "other days with several rows are read, and none is checked after the as-of
     C3,2026-10-01,return,,,,
     C3,2026-10-01,placement,,,,Kim
     """
-  with_records(rows, () => {
-    scenarios.move_clock(24h * 90)  // The as-of date can't be in the future.
+  with_records(header + rows, () => {
     expect run_command("in.csv --as-of 2026-09-01") == CommandResult {
       stdout: """
         6 stays as of 2026-09-01
