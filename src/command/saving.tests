@@ -8,18 +8,18 @@ const clash = CommandResult {
   stderr: "how-long: the records, --chart and --daily each need their own file (see --help)\n",
 }
 
-test "the chart is saved, but never over the records" with scenarios {
-  rows = "A,2025-01-01,intake,cat,,,\n"
-  with_records(header + rows, () => {
+const one_cat = header + "A,2025-01-01,intake,cat,,,\n"
+const old_output = "last month's figures"
+
+test "the chart is saved, and the summary is still printed" with scenarios {
+  with_records(one_cat, () => {
     expect run_command("in.csv --chart out.svg") == run_command("in.csv")
     expect read_file("out.svg") is some(picture) and picture.starts_with("<svg ")
     expect run_command("in.csv --chart out.svg --days 0").exit_code == 2
-    expect run_command("in.csv --chart ./in.csv").exit_code == 2
-    expect read_file("in.csv") == header + rows
   })
 }
 
-test "the daily figures account for every stay, and overwrite no other file" with scenarios {
+test "the daily figures account for every stay" with scenarios {
   rows = """
     A,2025-01-01,intake,cat,,,
     A,2025-01-01,transfer,,,,
@@ -38,9 +38,6 @@ test "the daily figures account for every stay, and overwrite no other file" wit
       ]
 
     expect read_file_bytes("out.csv") is some(saved) and saved.starts_with("\u{feff}")
-    expect run_command("in.csv --daily in.csv").exit_code == 2
-    expect read_file("in.csv") == header + rows
-    expect run_command("in.csv --daily out --chart out").exit_code == 2
   })
 }
 
@@ -56,30 +53,21 @@ test "an earlier chart and daily CSV can be replaced" with scenarios {
   )
 }
 
-test "one file for both outputs is refused before it's replaced" with scenarios {
-  with_records(header + "A,2025-01-01,intake,cat,,,\n", () => {
-    scenarios.write_file("out", "last month's figures")
-    expect run_command("in.csv --chart out --daily out").exit_code == 2
-    expect read_file("out") == "last month's figures"
-  })
-}
-
 test "both outputs are saved if each has its own file, and otherwise nothing is" with scenarios {
   chart_file = each("in.csv", "old", "new")
   daily_file = each("in.csv", "old", "new")
   folder = each("", "./")
-  rows = "A,2025-01-01,intake,cat,,,\n"
-  with_records(header + rows, () => {
-    scenarios.write_file("old", "last month's figures")
+  with_records(one_cat, () => {
+    scenarios.write_file("old", old_output)
     result = run_command("in.csv --chart {chart_file} --daily {folder}{daily_file}")
-    expect read_file("in.csv") == header + rows
+    expect read_file("in.csv") == one_cat
     if Set.of(["in.csv", chart_file, daily_file]).size == 3 {
       expect result.exit_code == 0
       expect read_file(chart_file) is some(picture) and picture.starts_with("<svg ")
       expect read_file(daily_file) is some(sheet) and sheet.starts_with("\u{feff}species,")
     } else {
-      expect result.exit_code == 2
-      expect read_file("old") == "last month's figures" and read_file("new") is none
+      expect result == clash
+      expect read_file("old") == old_output and read_file("new") is none
     }
   })
 }
@@ -87,13 +75,11 @@ test "both outputs are saved if each has its own file, and otherwise nothing is"
 test "the records are never saved over, however they arrive" with scenarios {
   source = each("in.csv", "./in.csv", "-")
   option = each("--chart", "--daily")
-  target = each("in.csv", "./in.csv", "other.csv", "new")
-  rows = "A,2025-01-01,intake,cat,,,\n"
-  with_records(header + rows, () => {
-    // This is the same size as the records, but is only an old output.
-    scenarios.write_file("other.csv", "x".repeat(header.size + rows.size))
-    result = run_command("{source} {option} {target}", input: header + rows)
-    expect read_file("in.csv") == header + rows
+  target = each("in.csv", "./in.csv", "old", "new")
+  with_records(one_cat, () => {
+    scenarios.write_file("old", old_output)
+    result = run_command("{source} {option} {target}", input: one_cat)
+    expect read_file("in.csv") == one_cat
     expect result.exit_code == if target.ends_with("in.csv") { 2 } else { 0 }
   })
 }
@@ -153,10 +139,9 @@ test "an output replaces a file just when that has no header of records" (file: 
   contents = file.contents(sim.one_of([",", ";", "\t", "|"]))
   source = sim.one_of(["in.csv", "-"])
   outputs = sim.one_of(["--chart old --daily new", "--chart new --daily old"])
-  rows = "A,2025-01-01,intake,cat,,,\n"
-  with_records(header + rows, () => {
+  with_records(one_cat, () => {
     scenarios.write_file("old", contents)
-    result = run_command("{source} {outputs}", input: header + rows)
+    result = run_command("{source} {outputs}", input: one_cat)
     if file.has_header_of_records() {
       expect read_file_bytes("old") == contents and read_file("new") is none
       expect result == clash
