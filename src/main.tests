@@ -14,116 +14,11 @@ pub fn with_records(file: Str, scene: fn(), today: Str = "2027-01-01") {
   })
 }
 
-test "records come from a file or from standard input" with scenarios {
-  rows = "A,2025-01-01,intake,cat,,,\n"
-  with_records(header + rows, () => {
-    expect run_command("in.csv") == CommandResult {
-      stdout: """
-        1 stay as of 2025-01-01
-
-        Species  Age          Stays  adopted  returned  transferred  died  still waiting
-        cat      age unknown      1        0         0            0     0              1
-
-        Chance of adoption
-        Species  Age          by day 30  by day 90  by day 180  by day 365  Median wait
-        cat      age unknown          -          -           -           -  not reached
-
-        0 animals have been waiting for 90 days or more
-
-        """,
-    }
-
-    expect run_command("-", input: header + rows) == run_command("in.csv")
-  })
-}
-
-test "bad records exit with 1, and a file that can't be read with 2" with scenarios {
-  with_records(header + ",2025-01-01,intake,cat,,,\n", () => {
-    expect run_command("in.csv")
-      == CommandResult { exit_code: 1, stderr: "how-long: line 2: the animal's id is missing\n" }
-    expect run_command("-", input: concat([header, [0xe9]])) == CommandResult {
-      exit_code: 1,
-      stderr: "how-long: line 2: this isn't UTF-8 text, so save the file as \"CSV UTF-8\"\n",
-    }
-
-    expect run_command("x")
-      == CommandResult { exit_code: 2, stderr: "how-long: \"x\": no such file or folder\n" }
-  })
-}
-
-fn expect_refusal(rows: Str, message: Str, args: Str = "", exit_code: u8 = 1) {
+pub fn expect_refusal(rows: Str, message: Str, args: Str = "", exit_code: u8 = 1) {
   with_records(header + rows, () => {
     expect run_command("in.csv --chart out.svg --daily out.csv {args}")
       == CommandResult { exit_code, stderr: "how-long: {message}\n" }
     expect read_file("out.svg") is none and read_file("out.csv") is none
-  })
-}
-
-test "an intake in the year 25 is refused" with scenarios {
-  rows = """
-    C1,0025-01-04,intake,cat,,,
-    C2,2025-01-04,intake,cat,,,
-    C2,2025-02-04,adoption,,,,
-    """
-  expect_refusal(
-    rows,
-    `line 2: "0025-01-04" under "date" is before 1980-01-01, the earliest allowed`,
-  )
-}
-
-test "an event on the last day of 1979 is refused" with scenarios {
-  rows = """
-    T1,1979-12-31,intake,tortoise,1910-01-01,,
-    T1,1980-02-10,adoption,,,,
-    """
-  expect_refusal(
-    rows,
-    `line 2: "1979-12-31" under "date" is before 1980-01-01, the earliest allowed`,
-  )
-}
-
-const early_birth = `under "born" is before 1910-01-01, the earliest allowed`
-  + " (leave the cell empty if the birth date is unknown)"
-
-test "a spreadsheet's placeholder birth date is refused" with scenarios {
-  rows = """
-    C1,2025-01-04,intake,cat,,,
-    C2,2025-01-04,intake,cat,1900-01-01,,
-    C2,2025-02-04,adoption,,,,
-    """
-  expect_refusal(rows, `line 3: "1900-01-01" ` + early_birth)
-}
-
-test "a birth on the last day of 1909 is refused, even in a row after the as-of date"
-    with scenarios {
-  rows = """
-    C1,2025-01-04,intake,cat,,,
-    T1,2025-03-01,intake,tortoise,1909-12-31,,
-    """
-  expect_refusal(rows, `line 3: "1909-12-31" ` + early_birth, "--as-of 2025-02-01")
-}
-
-test "the earliest dates allowed are accepted" with scenarios {
-  rows = """
-    T1,1980-01-01,intake,tortoise,1910-01-01,,
-    T1,1980-02-10,adoption,,,,
-    """
-  with_records(header + rows, () => {
-    expect run_command("in.csv") == CommandResult {
-      stdout: """
-        1 stay as of 1980-02-10
-
-        Species   Age             Stays  adopted  returned  transferred  died  still waiting
-        tortoise  8 years and up      1        1         0            0     0              0
-
-        Chance of adoption
-        Species   Age             by day 30  by day 90  by day 180  by day 365  Median wait
-        tortoise  8 years and up         0%       100%        100%        100%      40 days
-
-        0 animals have been waiting for 90 days or more
-
-        """,
-    }
   })
 }
 
@@ -159,7 +54,7 @@ test "--as-of may be any day from the first intake to today" with scenarios {
 }
 
 // Returns the lines of the summary, with a bar between cells.
-fn summary(args: Str = "") -> List<Text> {
+pub fn summary(args: Str = "") -> List<Text> {
   run_command("in.csv {args}").stdout.lines().map(line => samples.with_bars(line))
 }
 
@@ -657,13 +552,13 @@ test "the summary says when there's no change to show" with scenarios {
   })
 }
 
-fn expect_summary(file: Str, args: Str, stdout: Str) {
+pub fn expect_summary(file: Str, args: Str, stdout: Str) {
   with_records(file, () => {
     expect run_command("in.csv {args}") == CommandResult { stdout }
   })
 }
 
-const cat_adopted_in_30_days = """
+pub const cat_adopted_in_30_days = """
   1 stay as of 2026-02-04
 
   Species  Age          Stays  adopted  returned  transferred  died  still waiting
@@ -792,52 +687,6 @@ test "no placement follows a death" with scenarios {
     rows,
     "line 4: C1: this placement on 2026-02-01 can't be right, as the animal already left on 2026-01-20 (died)",
   )
-}
-
-test "a placement needs a home, even after the as-of date" with scenarios {
-  rows = "C1,2026-01-05,placement,cat,,,Lee\nC2,2026-03-01,placement,cat,,, \n"
-  expect_refusal(rows, "line 3: a placement needs a home", "--as-of 2026-02-01")
-}
-
-test "a placement is refused if there's no home column" with scenarios {
-  file = "animal,date,event,species\nC1,2026-01-05,placement,cat\n"
-  with_records(file, () => {
-    expect run_command(each("in.csv", "-"), input: file)
-      == CommandResult { exit_code: 1, stderr: "how-long: line 2: a placement needs a home\n" }
-  })
-}
-
-test "a note of several lines may have semicolons" with scenarios {
-  file = """
-    animal,date,event,species,notes
-    C1,2026-01-05,intake,cat,"Jan 5; vaccinated
-    Jan 12; spayed
-    Jan 19; stitches out
-    Jan 26; weighed"
-    C1,2026-02-04,adoption,,
-
-    """
-  expect_summary(file, "", cat_adopted_in_30_days)
-}
-
-test "a line of one space may come before notes with semicolons" with scenarios {
-  file = "animal,date,event,species,notes\n \n"
-    + "C1,2026-01-05,intake,cat,shy; FIV+; spayed; chipped\n"
-    + "C2,2026-01-06,intake,cat,calm; deaf; spayed; chipped\n"
-  printed = """
-    2 stays as of 2026-01-06
-
-    Species  Age          Stays  adopted  returned  transferred  died  still waiting
-    cat      age unknown      2        0         0            0     0              2
-
-    Chance of adoption
-    Species  Age          by day 30  by day 90  by day 180  by day 365  Median wait
-    cat      age unknown          -          -           -           -  not reached
-
-    0 animals have been waiting for 90 days or more
-
-    """
-  expect_summary(file, "", printed)
 }
 
 const how_to_mend = ` (put the day's rows oldest first, remove a "return" that's repeated or only`
