@@ -72,6 +72,93 @@ test "a line of one space may come before notes with semicolons" with scenarios 
   expect_summary(file, "", printed)
 }
 
+test "a species may be in any case, and a leap day's birthday is on March 1" with scenarios {
+  file = """
+    animal|date|event|species|born
+    C1|2025-02-28|intake|Cat|2024-02-29
+    C2|2025-03-01|intake|CAT|2024-02-29
+    C3|2025-03-01|intake|cats|2017-03-01
+    C1|2025-03-10|adoption||
+    C2|2025-04-10|adoption||
+    C3|2025-03-06|death||
+    """
+  printed = """
+    3 stays as of 2025-04-10
+
+    Species  Age             Stays  adopted  returned  transferred  died  still waiting
+    cat      under 1 year        1        1         0            0     0              0
+    cat      1 to 7 years        1        1         0            0     0              0
+    cats     8 years and up      1        0         0            0     1              0
+
+    Chance of adoption
+    Species  Age             by day 30  by day 90  by day 180  by day 365  Median wait
+    cat      under 1 year         100%       100%        100%        100%      10 days
+    cat      1 to 7 years           0%       100%        100%        100%      40 days
+    cats     8 years and up         0%         0%          0%          0%  not reached
+
+    0 animals have been waiting for 90 days or more
+
+    """
+  expect_summary(file, "", printed)
+}
+
+test "case matters in an id, the file's last name is used, and a move may name no home"
+    with scenarios {
+  file = """
+    animal\tdate\tevent\tspecies\tname\thome
+    C1\t2026-03-01\tmove\t\tMiso\t
+    C1\t2026-01-01\tintake\tcat\tMimi\tLee
+    c1\t2026-02-01\tplacement\tcat\t\tKim
+    """
+  printed = """
+    2 stays as of 2026-06-01
+
+    Species  Age          Stays  adopted  returned  transferred  died  still waiting
+    cat      age unknown      2        0         0            0     0              2
+
+    Chance of adoption
+    Species  Age          by day 30  by day 90  by day 180  by day 365  Median wait
+    cat      age unknown         0%         0%           -           -  not reached
+
+    2 animals have been waiting for 90 days or more
+    Chances of adoption come from the longer stays of the same species and age.
+    Animal   Species  Age          Home    Waited  Next 30 days  Next 90 days  Median ahead     Based on
+    C1 Mimi  cat      age unknown        151 days             -             -   not reached     no stays
+    c1       cat      age unknown  Kim   120 days            0%             -   not reached  only 1 stay
+
+    """
+  expect_summary(file, "--as-of 2026-06-01", printed)
+}
+
+test "a header with no known column is reported on its own line" with scenarios {
+  with_records(";\n\"Tier\";\"Datum\"\nC1;2026-01-05\n", () => {
+    missing = ["animal", "date", "event", "species"].map(
+      column => "how-long: line 2: the header has no \"{column}\" column\n"
+    )
+    expect run_command("in.csv") == CommandResult { exit_code: 1, stderr: missing.join("") }
+  })
+}
+
+test "a row with only a note isn't blank" with scenarios {
+  file = """
+    animal,date,event,species,notes
+    C1,2026-01-05,intake,cat,
+    ,,,,ask about the vet
+    """
+  with_records(file, () => {
+    expect run_command("in.csv")
+      == CommandResult { exit_code: 1, stderr: "how-long: line 3: the animal's id is missing\n" }
+  })
+}
+
+test "an animal can't have two birth dates" with scenarios {
+  rows = """
+    C1,2026-01-05,intake,cat,2020-01-01,,
+    C1,2026-02-04,adoption,,2021-01-01,,
+    """
+  expect_refusal(rows, "line 3: C1 was born on 2021-01-01 here, but on 2020-01-01 in a row above")
+}
+
 test "an intake in the year 25 is refused" with scenarios {
   rows = """
     C1,0025-01-04,intake,cat,,,

@@ -41,6 +41,32 @@ test "the daily figures account for every stay" with scenarios {
   })
 }
 
+test "a daily CSV that's printed keeps its byte order mark and line endings" with scenarios {
+  file = """
+    animal,date,event,species
+    A,2025-12-30,intake,cat
+    B,2025-12-30,intake,cat
+    C,2025-12-31,intake,cat
+    D,2026-01-01,intake,cat
+    A,2025-12-31,death,
+    B,2026-01-01,adoption,
+    D,2026-01-02,return,
+    """
+  with_records(file, () => {
+    lines: List<Text> = [
+      "species,age,period,day,remaining,adopted,returned,transferred,died,waiting,share_adopted,share_returned,share_transferred,share_died",
+      "cat,age unknown,before,0,3,0,0,0,0,0,0.0000,0.0000,0.0000,0.0000",
+      "cat,age unknown,before,1,3,0,0,0,1,0,0.0000,0.0000,0.0000,0.3333",
+      "cat,age unknown,before,2,2,1,0,0,0,1,0.3333,0.0000,0.0000,0.3333",
+      "cat,age unknown,since,0,1,0,0,0,0,0,0.0000,0.0000,0.0000,0.0000",
+      "cat,age unknown,since,1,1,0,1,0,0,0,0.0000,1.0000,0.0000,0.0000",
+    ]
+    result = run_command("in.csv --split 2026-01-01 --daily /dev/stdout")
+    expect result.stdout == "\u{feff}" + lines.join("\r\n") + "\r\n"
+    expect result.exit_code == 0 and result.stderr.starts_with("4 stays as of 2026-01-02\n")
+  })
+}
+
 test "an earlier chart and daily CSV can be replaced" with scenarios {
   with_records(
     header + "C1,2026-01-05,placement,cat,,,Lee\nC1,2026-02-04,adoption,cat,,,\n",
