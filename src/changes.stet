@@ -28,9 +28,9 @@ fn Change.new(before: Group, since: Group) -> Change {
     species: since.species,
     age: since.age,
     points: milestones.map(day => {
-      points_between(before.curve.share(:adopted, day), since.curve.share(:adopted, day))
+      change_in_points(before.curve.share(:adopted, day), since.curve.share(:adopted, day))
     }),
-    median_days: days_between(before.curve.median(), since.curve.median()),
+    median_days: change_in_days(before.curve.median(), since.curve.median()),
     fewest_stays: min(before.guests.size, since.guests.size),
   }
 }
@@ -44,11 +44,11 @@ spec fn leads_to(before: Int?, change: Int?, since: Int?) -> Bool {
 spec fn in_percent(share: Share?) -> Int? { (try share) / 100 }
 
 // Each share is rounded first, so that a reader who subtracts the printed figures gets the same.
-fn points_between(before: Share?, since: Share?) -> Int? {
+fn change_in_points(before: Share?, since: Share?) -> Int? {
   wording.whole_percent(try since) - wording.whole_percent(try before)
 }
 
-fn days_between(before: Size?, since: Size?) -> Int? { (try since) - (try before) }
+fn change_in_days(before: Size?, since: Size?) -> Int? { (try since) - (try before) }
 
 // Returns a change for each species and age that has stays in both periods, in the groups' order.
 pub fn find(groups: [Group]) -> List<Change> {
@@ -65,4 +65,4 @@ pub fn Change.figures(self) -> List<Text> {
     + [wording.change(@median_days, "day"), wording.evidence(@fewest_stays)]
 }
 
-expect points_between(3399, 3400) == 1 and points_between(3300, 3399) == 0
+expect change_in_points(3399, 3400) == 1 and change_in_points(3300, 3399) == 0

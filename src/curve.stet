@@ -8,7 +8,7 @@
 import big { Integer }
 import time { Date, days_between }
 import ./census { Day }
-import ./stays { Outcome, Span, Stay }
+import ./stays { Outcome, BareStay, Stay }
 
 pub const everyone = 10_000
 pub const half = 5_000
@@ -93,11 +93,11 @@ pub type Curve {
   claim every day in 1..@parts.size { follows(@parts[day - 1], @days[day], @parts[day]) }
 
 // Whether a curve's days, counts and span are those of these stays.
-pub spec fn Curve.is_of(self, all: [Span]) -> Bool {
+pub spec fn Curve.is_of(self, all: [BareStay]) -> Bool {
   are_counts_of(@days, all) and is_group_span(@group_span, all)
 }
 
-spec fn are_counts_of(days: [Day], all: [Span]) -> Bool {
+spec fn are_counts_of(days: [Day], all: [BareStay]) -> Bool {
   if all.any(stay => stay.days >= days.size) { return false }
   every day, counts in days {
     counts.in_care == all.count(stay => stay.days >= day)
@@ -106,7 +106,7 @@ spec fn are_counts_of(days: [Day], all: [Span]) -> Bool {
 }
 
 // A group's span runs from its earliest start to the date that a waiting stay has reached.
-spec fn is_group_span(group_span: Size?, all: [Span]) -> Bool {
+spec fn is_group_span(group_span: Size?, all: [BareStay]) -> Bool {
   opaque
   span = group_span else return every stay in all { stay.outcome is not none }
   any waiting in all {
@@ -121,17 +121,17 @@ spec fn is_group_span(group_span: Size?, all: [Span]) -> Bool {
 }
 
 // Counts the stays that end on `day` with this outcome, or with none, whose wait so far does.
-spec fn ending(all: [Span], day: Int, outcome: Outcome?) -> Int {
+spec fn ending(all: [BareStay], day: Int, outcome: Outcome?) -> Int {
   all.count(stay => stay.days == day and stay.outcome == outcome)
 }
 
 pub fn Curve.new(all: [Stay]) -> Curve {
-  claim result.is_of(all.map(stay => stay.span()))
+  claim result.is_of(all.map(stay => stay.bare()))
   claim result.days == census.by_day(all)
   claim every day: Size { result.remaining(day) == all.count(stay => stay.days >= day) }
 
   days = census.by_day(all)
-  prove are_counts_of(days, all.map(stay => stay.span()))
+  prove are_counts_of(days, all.map(stay => stay.bare()))
   whole = common_denominator(days)
   var latest = Frozen.of(Parts.on_arrival(whole)), parts = List<Frozen<Parts>>()
   for today, counts in days {
@@ -149,7 +149,7 @@ pub fn Curve.new(all: [Stay]) -> Curve {
 // If any stay is still waiting, returns the days from the earliest start to the as-of date, which
 // is the date that every waiting stay runs to.
 fn span_while_waiting(all: [Stay]) -> Size? {
-  claim is_group_span(result, all.map(stay => stay.span()))
+  claim is_group_span(result, all.map(stay => stay.bare()))
 
   waiting = try all.first_where(stay => stay.outcome is none)
   earliest = all.min_by(stay => stay.start) else panic("one of them is waiting")
@@ -278,8 +278,8 @@ fn share_of(part: Integer, whole: Integer) -> Share {
 // group's span if only a shorter one is. With nobody waiting, it has no end.
 pub proof fn reach_follows_the_stays(
   curve: Curve,
-  all: [Span],
-  longest: Span,
+  all: [BareStay],
+  longest: BareStay,
   as_of: Date,
   day: Size,
 ) {
@@ -305,8 +305,8 @@ pub proof fn reach_follows_the_stays(
 // While the longest stay is still waiting, no share or median is given for a day beyond it.
 pub proof fn nothing_is_estimated_past_a_wait(
   curve: Curve,
-  all: [Span],
-  longest: Span,
+  all: [BareStay],
+  longest: BareStay,
   outcome: Outcome,
   waited: Size,
   days: Size,
@@ -328,7 +328,7 @@ pub proof fn nothing_is_estimated_past_a_wait(
 // animal nor one that left another way is ever counted as adopted.
 pub proof fn only_its_outcome_raises_a_share(
   curve: Curve,
-  all: [Span],
+  all: [BareStay],
   outcome: Outcome,
   day: Size,
 ) {
@@ -346,7 +346,12 @@ pub proof fn only_its_outcome_raises_a_share(
 }
 
 // If no stay has ended this way by `day`, nobody is shown as having done so.
-pub proof fn no_share_without_its_outcome(curve: Curve, all: [Span], outcome: Outcome, day: Size) {
+pub proof fn no_share_without_its_outcome(
+  curve: Curve,
+  all: [BareStay],
+  outcome: Outcome,
+  day: Size,
+) {
   require curve.is_of(all), day < curve.days.size
   require every stay in all { stay.outcome != outcome or stay.days > day }
 
@@ -357,16 +362,16 @@ pub proof fn no_share_without_its_outcome(curve: Curve, all: [Span], outcome: Ou
   only_its_outcome_raises_a_share(curve, all, outcome, day)
 }
 
-spec fn is_longest(longest: Span, all: [Span]) -> Bool {
+spec fn is_longest(longest: BareStay, all: [BareStay]) -> Bool {
   longest.days >= 0 and all.has(longest) and every stay in all { stay.days <= longest.days }
 }
 
-proof fn ends_with_longest(curve: Curve, all: [Span], longest: Span) {
+proof fn ends_with_longest(curve: Curve, all: [BareStay], longest: BareStay) {
   require curve.is_of(all), is_longest(longest, all)
   claim curve.days.size == longest.days + 1
 }
 
-proof fn span_runs_to_as_of(group_span: Size?, all: [Span], as_of: Date, day: Size) {
+proof fn span_runs_to_as_of(group_span: Size?, all: [BareStay], as_of: Date, day: Size) {
   require is_group_span(group_span, all), every stay in all { stay.is_as_of(as_of) }
   claim (group_span is not none) == all.any(stay => stay.outcome is none)
   claim if group_span is some(span) {
@@ -374,7 +379,7 @@ proof fn span_runs_to_as_of(group_span: Size?, all: [Span], as_of: Date, day: Si
   }
 }
 
-proof fn last_day_adds_up(all: [Span], day: Int) {
+proof fn last_day_adds_up(all: [BareStay], day: Int) {
   require every stay in all { stay.days <= day }
   claim all.count(stay => stay.days >= day)
     == ending(all, day, none)

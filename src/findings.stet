@@ -4,7 +4,7 @@ import ./curve
 import ./records { Animal }
 import ./residents { Resident }
 import ./shelter { Entry, Group, Guest, Period }
-import ./stays { Outcome, Span }
+import ./stays { Outcome, BareStay }
 import ./wording
 
 // What the user asked about. The stays that began before `from` are left out, and `split`
@@ -14,7 +14,7 @@ pub data Question { as_of: Date, long_term: Size, from: Date? = none, split: Dat
 fn Question.keeps(self, guest: Guest) -> Bool { guest.stay.start >= (@from else return true) }
 
 spec fn Question.leaves_out(self, entry: Entry) -> Bool {
-  @from is some(date) and entry.span.start < date
+  @from is some(date) and entry.stay.start < date
 }
 
 spec fn Question.puts_in(self, entry: Entry, group: Group) -> Bool {
@@ -44,7 +44,7 @@ pub fn Findings.new(all: [Guest], question: Question) -> Findings {
   claim every group in result.groups {
     group.guests.size > 0
       and group.guests == all.filter(guest => question.puts_in(guest.entry(), group))
-      and group.curve.is_of(group.guests.map(guest => guest.stay.span()))
+      and group.curve.is_of(group.guests.map(guest => guest.stay.bare()))
   }
 
   claim result.left_out == all.count(guest => question.leaves_out(guest.entry()))
@@ -119,14 +119,14 @@ pub proof fn only_an_empty_choice_is_refused(all: [Guest], question: Question) {
 }
 
 // The kept stays that the records describe for this group's species, age and period.
-spec fn on_record(group: Group, animals: [Animal], question: Question) -> [Span] {
+spec fn group_on_record(group: Group, animals: [Animal], question: Question) -> [BareStay] {
   animals
     .flat_map(animal => shelter.entries_of(animal, question.as_of))
     .filter(entry => question.puts_in(entry, group))
-    .map(entry => entry.span)
+    .map(entry => entry.stay)
 }
 
-// Each group's counts match the records on every day. This spans `guests`, the options, `groups`
+// Each group's counts match the records on every day. This covers `guests`, the options, `groups`
 // and the curve.
 pub proof fn counts_match_the_records(animals: [Animal], question: Question, at: Size, day: Size) {
   require shelter.guests(animals, question.as_of) returns all
@@ -134,12 +134,12 @@ pub proof fn counts_match_the_records(animals: [Animal], question: Question, at:
     and at < Findings(all, question).groups.size
 
   spec group = Findings(shelter.guests(animals, question.as_of), question).groups[at]
-  spec recorded = on_record(group, animals, question)
+  spec recorded = group_on_record(group, animals, question)
   claim group.curve.is_of(recorded)
   claim every stay in recorded { stay.is_as_of(question.as_of) }
-  claim group.curve.remaining(day) == recorded.count(span => span.days >= day)
+  claim group.curve.remaining(day) == recorded.count(stay => stay.days >= day)
 
-  spans_in_group(shelter.guests(animals, question.as_of), group, question)
+  stays_in_group(shelter.guests(animals, question.as_of), group, question)
 }
 
 // While any of a group is waiting, it has no figure for a day that none of its stays could have
@@ -157,7 +157,7 @@ pub proof fn no_figure_outruns_the_records(
     and at < Findings(all, question).groups.size
 
   spec group = Findings(shelter.guests(animals, question.as_of), question).groups[at]
-  spec recorded = on_record(group, animals, question)
+  spec recorded = group_on_record(group, animals, question)
 
   require recorded.any(stay => stay.outcome is none), waited < group.curve.days.size
   require every stay in recorded { days_between(stay.start, question.as_of) < day }
@@ -173,12 +173,12 @@ pub proof fn no_figure_outruns_the_records(
   curve.reach_follows_the_stays(group.curve, recorded, longest, question.as_of, day)
 }
 
-proof fn spans_in_group(all: [Guest], group: Group, question: Question) {
-  claim all.filter(guest => question.puts_in(guest.entry(), group)).map(guest => guest.stay.span())
+proof fn stays_in_group(all: [Guest], group: Group, question: Question) {
+  claim all.filter(guest => question.puts_in(guest.entry(), group)).map(guest => guest.stay.bare())
     == all
       .map(guest => guest.entry())
       .filter(entry => question.puts_in(entry, group))
-      .map(entry => entry.span)
+      .map(entry => entry.stay)
 }
 
 proof fn kept_then_grouped(all: [Guest], group: Group, question: Question) {

@@ -44,7 +44,7 @@ pub fn Plot.steps(self, curve: Curve, outcomes: [Outcome]) -> List<(Int, Int)> {
   corners
 }
 
-// Returns a round number of days that cuts `last_day` into at most `most` spans.
+// Returns a round number of days that cuts `last_day` into at most `most` intervals.
 pub fn tick_spacing(last_day: Size, most: Int) -> Int {
   least = last_day.ceil_div(most)
   [1, 2, 7, 14, 30, 60, 90, 180].first_where(days => days >= least) else least.round_up(365)

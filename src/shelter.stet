@@ -2,7 +2,7 @@
 import time { Date, days_between }
 import ./curve { Curve }
 import ./records { Animal, BadRecords, Problem }
-import ./stays { Outcome, Span, Stay }
+import ./stays { Outcome, BareStay, Stay }
 
 pub table Age | label: Str {
   young       | "under 1 year"
@@ -87,19 +87,19 @@ pub fn lines_after(animals: [Animal], as_of: Date) -> List<Int> {
 }
 
 // All of a guest that decides where it's counted, and how.
-pub spec data Entry { id: Text, species: Text, age: Age, span: Span }
+pub spec data Entry { id: Text, species: Text, age: Age, stay: BareStay }
 
 pub spec fn Guest.entry(self) -> Entry {
-  Entry { id: @id, species: @species, age: @age, span: @stay.span() }
+  Entry { id: @id, species: @species, age: @age, stay: @stay.bare() }
 }
 
 pub spec fn entries_of(animal: Animal, as_of: Date) -> [Entry] {
-  stays.on_record(animal.events, as_of).map(span => {
+  stays.stays_on_record(animal.events, as_of).map(stay => {
     Entry {
       id: animal.id,
       species: animal.species,
-      age: age_by_birthdays(span.start, animal.born),
-      span,
+      age: age_by_birthdays(stay.start, animal.born),
+      stay,
     }
   })
 }
@@ -112,7 +112,7 @@ pub fn guests(animals: [Animal], as_of: Date) -> List<Guest> {
 
   // Every wait runs to the same date, which a group's span is measured to.
   claim if succeeds {
-    every guest in result { guest.stay.span().is_as_of(as_of) }
+    every guest in result { guest.stay.bare().is_as_of(as_of) }
   }
 
   // An animal whose records contradict each other is reported, and never just left out.
@@ -154,13 +154,13 @@ pub data Group { species: Text, age: Age, period: Period?, guests: List<Guest>, 
 fn Group.new(species: Str, age: Age, period: Period?, alike: [Guest]) -> Group {
   claim result.species == species and result.age == age and result.period == period
   claim result.guests == alike
-  claim result.curve.is_of(result.guests.map(guest => guest.stay.span()))
+  claim result.curve.is_of(result.guests.map(guest => guest.stay.bare()))
 
   Group { species, age, period, guests: alike, curve: Curve(alike.map(guest => guest.stay)) }
 }
 
 pub spec fn Group.is_for(self, entry: Entry, split: Date?) -> Bool {
-  @species == entry.species and @age == entry.age and is_period_of(@period, entry.span.start, split)
+  @species == entry.species and @age == entry.age and is_period_of(@period, entry.stay.start, split)
 }
 
 fn Guest.group_key(self, split: Date?) -> (Text, Age, Period?) {
@@ -199,7 +199,7 @@ pub fn groups(all: [Guest], split: Date? = none) -> List<Group> {
 
   // A group's curve comes from its own stays.
   claim every group in result {
-    group.curve.is_of(group.guests.map(guest => guest.stay.span()))
+    group.curve.is_of(group.guests.map(guest => guest.stay.bare()))
   }
 
   members: Map<(Text, Age, Period?), List<Guest>> = all.group_by(guest => guest.group_key(split))
@@ -220,7 +220,7 @@ pub fn groups(all: [Guest], split: Date? = none) -> List<Group> {
   proof sum_same(members.entry_list(), entry => entry.value.sum(_ => 1), entry => entry.value.size)
   prove found.sum(group => group.guests.size) == all.size
   prove every group in found {
-    group.curve.is_of(group.guests.map(guest => guest.stay.span()))
+    group.curve.is_of(group.guests.map(guest => guest.stay.bare()))
   }
 
   prove every group in found { group.guests.size > 0 }

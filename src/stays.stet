@@ -64,7 +64,9 @@ pub fn join(events: [Event], as_of: Date) -> List<Stay> {
   claim if succeeds { is_never_placed_on_leaving(result, turns(events, as_of)) }
 
   // No stay is lost, doubled or made up, and each has the start, length and outcome on record.
-  claim if succeeds { result.map(stay => stay.span()) == on_record(events, as_of) }
+  claim if succeeds {
+    result.map(stay => stay.bare()) == stays_on_record(events, as_of)
+  }
 
   // An animal is waiting once if it has come more often than it has gone, and otherwise not at all.
   claim if succeeds {
@@ -104,7 +106,7 @@ pub proof fn moves_change_no_stay(one: [Event], other: [Event], as_of: Date) {
   require one.filter(event => event.kind != :move) == other.filter(event => event.kind != :move)
 
   claim if join(one, as_of) returns these and join(other, as_of) returns those {
-    these.map(stay => stay.span()) == those.map(stay => stay.span())
+    these.map(stay => stay.bare()) == those.map(stay => stay.bare())
   }
 
   moves_are_no_turns(one, as_of)
@@ -127,7 +129,7 @@ pub proof fn placement_in_care_changes_no_stay(
 
   claim if join(events[..at], as_of) returns so_far and so_far.any(stay => stay.outcome is none) {
     if join(events, as_of) returns these and join(without, as_of) returns those {
-      these.map(stay => stay.span()) == those.map(stay => stay.span())
+      these.map(stay => stay.bare()) == those.map(stay => stay.bare())
     }
   }
 
@@ -145,12 +147,14 @@ proof fn same_turns_stay_same(one: [Event], other: [Event], later: [Event], as_o
 }
 
 // All of a stay that the estimates use, which is all but its home.
-pub spec data Span { start: Date, days: Int, outcome: Outcome? }
+pub spec data BareStay { start: Date, days: Int, outcome: Outcome? }
 
-pub spec fn Stay.span(self) -> Span { Span { start: @start, days: @days, outcome: @outcome } }
+pub spec fn Stay.bare(self) -> BareStay {
+  BareStay { start: @start, days: @days, outcome: @outcome }
+}
 
 // A waiting stay runs to `as_of`, and any other has ended by then.
-pub spec fn Span.is_as_of(self, as_of: Date) -> Bool {
+pub spec fn BareStay.is_as_of(self, as_of: Date) -> Bool {
   elapsed = days_between(@start, as_of)
   0 <= @days <= elapsed and (@outcome is not none or @days == elapsed)
 }
@@ -166,16 +170,16 @@ spec fn turns(events: [Event], as_of: Date) -> [Event] {
 
 // The stays that the records describe. An animal comes and goes by turns, so each pair of turns is
 // a stay, and one that's left over is a stay that's still going.
-pub spec fn on_record(events: [Event], as_of: Date) -> [Span] {
+pub spec fn stays_on_record(events: [Event], as_of: Date) -> [BareStay] {
   all = turns(events, as_of)
-  range_list(0, (all.size + 1) / 2).map(pair => span_from(all, 2 * pair, as_of))
+  range_list(0, (all.size + 1) / 2).map(pair => stay_from(all, 2 * pair, as_of))
 }
 
 // This doesn't call `outcome_of`, so that a slip there can't pass for right.
-spec fn span_from(all: [Event], at: Int, as_of: Date) -> Span {
+spec fn stay_from(all: [Event], at: Int, as_of: Date) -> BareStay {
   start = all.get(at)?.date else as_of
   going = all.get(at + 1)
-    else return Span { start, days: days_between(start, as_of), outcome: none }
+    else return BareStay { start, days: days_between(start, as_of), outcome: none }
   outcome: Outcome? = match going.kind {
     :adoption => :adopted
     :returning => :returned
@@ -184,7 +188,7 @@ spec fn span_from(all: [Event], at: Int, as_of: Date) -> Span {
     :intake | :move | :placement => none
   }
 
-  Span { start, days: days_between(start, going.date), outcome }
+  BareStay { start, days: days_between(start, going.date), outcome }
 }
 
 pub spec fn is_possible(events: [Event], as_of: Date) -> Bool {
@@ -214,7 +218,7 @@ spec fn handovers(events: [Event]) -> Int {
 
 spec fn are_paired(stays: [Stay], all: [Event], as_of: Date) -> Bool {
   stays.size == (all.size + 1) / 2
-    and (every at, stay in stays { stay.span() == span_from(all, 2 * at, as_of) })
+    and (every at, stay in stays { stay.bare() == stay_from(all, 2 * at, as_of) })
     and (every at, stay in stays { (stay.outcome is none) == (2 * at + 1 == all.size) })
 }
 
