@@ -27,13 +27,34 @@ table outcome_of(kind: Kind) -> Outcome? {
 
 fn is_in_care(stays: [Stay]) -> Bool { stays.last() is some(stay) and stay.outcome is none }
 
-// Whether an event brings back an animal that isn't in care. Only an adopter can return one.
-table is_arrival(kind: Kind, last_outcome: Outcome?) -> Bool {
-  _          | some(:died)    => false
-  :intake    | _              => true
-  :placement | _              => true
-  :returning | some(:adopted) => true
-  _          | _              => false
+fn last_outcome(stays: [Stay]) -> Outcome? { (try stays.last()).outcome }
+
+// Why an event is refused. The last two are pairs of rows for one day.
+type Objection = impossible | placed_on_leaving | returned_after(kind: Kind, line: Int)
+
+// This is the whole rule for refusing an event, given the animal's stays so far and the row before.
+fn objection_to(event: Event, previous: read Event?, stays: [Stay]) -> Objection? {
+  // A placement and a return each have two meanings, and only the rows before them say which. So
+  // within a day, where rows may be backwards or repeated, these pairs don't settle what happened.
+  if previous is some(row) and row.date == event.date {
+    if event.kind == :placement and not is_in_care(stays) { return :placed_on_leaving }
+    if event.kind == :returning and row.kind is :placement | :returning {
+      return :returned_after(row.kind, row.line)
+    }
+  }
+
+  if can_happen(event.kind, is_in_care(stays), last_outcome(stays)) { none } else { :impossible }
+}
+
+// An animal in care can do anything but arrive. Any other has to arrive first, and only an adopter
+// can return it.
+table can_happen(kind: Kind, in_care: Bool, left_as: Outcome?) -> Bool {
+  :intake               | true  | _              => false
+  _                     | true  | _              => true
+  _                     | false | some(:died)    => false
+  :intake or :placement | false | _              => true
+  :returning            | false | some(:adopted) => true
+  _                     | false | _              => false
 }
 
 // Returns the stays as they stood at the end of the day `as_of`. Fails with the first event that
@@ -87,23 +108,29 @@ pub fn join(events: [Event], as_of: Date) -> List<Stay> {
     }
   }
 
-  var stays = List<Stay>()
+  var stays = List<Stay>(), previous: read Event? = none
   for at, event in events {
     invariant are_paired(stays, turns(events[..at], as_of), as_of)
+    invariant previous == last_counted(events[..at], as_of)
+    invariant if previous is some(row) and not is_in_care(stays) {
+      turns(events[..at], as_of).last() == row
+    }
+
+    invariant (previous is none) == stays.is_empty()
     invariant is_possible(events[..at], as_of)
     invariant is_never_placed_on_leaving(stays, turns(events[..at], as_of))
     invariant stays.size
       <= handovers(events[..at]) + if last_outcome(stays) is none | some(:died) { 1 } else { 0 }
 
     if days_between(event.date, as_of) < 0 { continue }
-    if can_be_misread(events[..at], stays, event) { fail misreading(events[at - 1], stays, event) }
-    apply(edit stays, event, as_of)
+    apply(edit stays, event, previous, as_of)
+    previous = event
   }
 
   stays
 }
 
-fn apply(edit stays: List<Stay>, event: Event, as_of: Date) {
+fn apply(edit stays: List<Stay>, event: Event, previous: read Event?, as_of: Date) {
   // A move is accepted for any animal in care, and changes nothing but the home.
   claim if event.kind == :move {
     succeeds == is_in_care(old stays)
@@ -119,17 +146,16 @@ fn apply(edit stays: List<Stay>, event: Event, as_of: Date) {
       and every i in 0..stays.size { stays[i] == Stay { ..(old stays)[i], home: stays[i].home } }
   }
 
-  if not is_in_care(stays) {
-    if not is_arrival(event.kind, last_outcome(stays)) {
-      fail contradiction(event, whereabouts(stays))
-    }
+  if objection_to(event, previous, stays) is some(objection) {
+    fail explain(objection, event, stays)
+  }
 
+  if not is_in_care(stays) {
     days = days_between(event.date, as_of)
     stays.push(Stay { start: event.date, days, outcome: none, home: event.home })
     return
   }
 
-  if event.kind == :intake { fail contradiction(event, whereabouts(stays)) }
   edit stay = stays[stays.size - 1]
   if outcome_of(event.kind) is some(outcome) {
     stay.outcome = outcome
@@ -139,31 +165,22 @@ fn apply(edit stays: List<Stay>, event: Event, as_of: Date) {
   }
 }
 
-fn last_outcome(stays: [Stay]) -> Outcome? { (try stays.last()).outcome }
-
-// A placement and a return each have two meanings, and only the rows before them say which. So
-// within a day, where rows may be backwards or repeated, these pairs don't settle what happened.
-fn can_be_misread(earlier: [Event], stays: [Stay], event: Event) -> Bool {
-  previous = earlier.last() else return false
-  stay = stays.last() else return false
-  match event.kind {
-    :placement => stay.outcome is not none and days_between(stay.start, event.date) == stay.days
-    :returning => previous.date == event.date and previous.kind is :placement | :returning
-    :intake | :move | :adoption | :transfer | :death => false
-  }
-}
-
 const how_to_mend = `put the day's rows oldest first, remove a "return" that's repeated or only`
   + ` changes homes, or, if it really happened so, use "intake" or "move"`
 
-fn misreading(previous: Event, stays: [Stay], event: Event) -> Problem {
-  reason: Text = if event.kind == :returning {
-    "has a {previous.kind.word} just before it that day, on line {previous.line}"
-  } else {
-    whereabouts(stays)
+fn explain(objection: Objection, event: Event, stays: [Stay]) -> Problem {
+  reason: Text = match objection {
+    :impossible => whereabouts(stays)
+    :placed_on_leaving => "{whereabouts(stays)} ({how_to_mend})"
+    :returned_after(kind, line) => {
+      "has a {kind.word} just before it that day, on line {line} ({how_to_mend})"
+    }
   }
 
-  contradiction(event, "{reason} ({how_to_mend})")
+  Problem {
+    line: event.line,
+    message: "this {event.kind.word} on {event.date} can't be right, as the animal {reason}",
+  }
 }
 
 fn whereabouts(stays: [Stay]) -> Text {
@@ -172,11 +189,4 @@ fn whereabouts(stays: [Stay]) -> Text {
     stay.outcome else return "has been in care since {stay.start} (a change of home is a \"move\")"
   left = stay.start.plus_days(stay.days) else panic("a stay ends on a record's date")
   "already left on {left} ({outcome.label})"
-}
-
-fn contradiction(event: Event, reason: Str) -> Problem {
-  Problem {
-    line: event.line,
-    message: "this {event.kind.word} on {event.date} can't be right, as the animal {reason}",
-  }
 }

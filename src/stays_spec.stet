@@ -53,19 +53,41 @@ pub spec fn is_possible(events: [Event], as_of: Date) -> Bool {
 
 // An event after `as_of` is left out, so it contradicts nothing.
 spec fn can_follow(earlier: [Event], event: Event, as_of: Date) -> Bool {
-  if days_between(event.date, as_of) < 0 { return true }
-  if event.kind == :returning and earlier.last()?.date == event.date {
-    if earlier.last()?.kind is some(:placement) | some(:returning) { return false }
-  }
+  days_between(event.date, as_of) < 0
+    or (fits_turns(turns(earlier, as_of), event.kind) and not can_be_misread(earlier, event, as_of))
+}
 
-  all = turns(earlier, as_of)
-  if all.size % 2 == 1 { return event.kind != :intake }
-  if event.kind == :placement and all.last()?.date == event.date { return false }
+// After an odd number of turns the animal is in care, so it can't be taken in. Otherwise it has to
+// come before anything else can happen, and how it last went says how it may.
+spec fn fits_turns(all: [Event], kind: Kind) -> Bool {
+  if all.size % 2 == 1 { return kind != :intake }
   match all.last()?.kind {
     some(:death) => false
-    some(:adoption) => event.kind is :intake | :placement | :returning
-    else => event.kind is :intake | :placement
+    some(:adoption) => kind is :intake | :placement | :returning
+    else => kind is :intake | :placement
   }
+}
+
+// Whether the event makes a pair for one day that would mean something else if its rows were
+// backwards or repeated. These are refused even if they fit the turns.
+spec fn can_be_misread(earlier: [Event], event: Event, as_of: Date) -> Bool {
+  all = turns(earlier, as_of)
+  previous = last_counted(earlier, as_of)
+  match event.kind {
+    // On the day that the animal went, this could be a new stay, or its last home in the old one.
+    :placement => all.size % 2 == 0 and all.last()?.date == event.date
+    // This could end a stay, or be the row that began one, written late or twice.
+    :returning =>
+      previous?.date == event.date and previous?.kind is some(:placement) | some(:returning)
+    :intake | :move | :adoption | :transfer | :death => false
+  }
+}
+
+// The last event that isn't left out.
+spec fn last_counted(events: [Event], as_of: Date) -> Event? {
+  latest = try events.last()
+  if days_between(latest.date, as_of) >= 0 { return latest }
+  last_counted(events[..events.size - 1], as_of)
 }
 
 spec fn handovers(events: [Event]) -> Int {
