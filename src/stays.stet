@@ -60,6 +60,25 @@ table can_happen(kind: Kind, in_care: Bool, left_as: Outcome?) -> Bool {
 // Returns the stays as they stood at the end of the day `as_of`. Fails with the first event that
 // contradicts the ones before it, or leaves its day open to misreading.
 pub fn join(events: [Event], as_of: Date) -> List<Stay> {
+  // The full rule is in these first three claims.
+  //
+  // No stay is lost, doubled or made up, and each has the start, length and outcome on record.
+  claim if succeeds {
+    result.map(stay => stay.bare()) == stays_on_record(events, as_of)
+  }
+
+  // A history is refused just when an event can't follow those before it, by the first one's line.
+  claim succeeds == is_possible(events, as_of)
+  claim if fails Problem(problem) {
+    any at, event in events {
+      problem.line == event.line
+        and is_possible(events[..at], as_of)
+        and not can_follow(events[..at], event, as_of)
+    }
+  }
+
+  // Each of the rest rules out one harm, so that a slip in the full rule can't pass for right.
+  //
   // A stay only starts on the day of an intake, a return or a placement.
   claim if succeeds {
     every stay in result {
@@ -69,7 +88,7 @@ pub fn join(events: [Event], as_of: Date) -> List<Stay> {
     }
   }
 
-  // A stay only has an outcome if a record says so. Otherwise it runs to `as_of`.
+  // A waiting animal is never counted as an outcome, and its wait runs to `as_of`.
   claim if succeeds {
     every stay in result { is_backed_by(stay, events, as_of) }
   }
@@ -86,25 +105,10 @@ pub fn join(events: [Event], as_of: Date) -> List<Stay> {
   // A placement never starts a stay on the day that the last one ended.
   claim if succeeds { is_never_placed_on_leaving(result, turns(events, as_of)) }
 
-  // No stay is lost, doubled or made up, and each has the start, length and outcome on record.
-  claim if succeeds {
-    result.map(stay => stay.bare()) == stays_on_record(events, as_of)
-  }
-
   // An animal is waiting once if it has come more often than it has gone, and otherwise not at all.
   claim if succeeds {
     every at, stay in result {
       (stay.outcome is none) == (at == result.size - 1 and turns(events, as_of).size % 2 == 1)
-    }
-  }
-
-  // A history is refused just when an event can't follow those before it, by the first one's line.
-  claim succeeds == is_possible(events, as_of)
-  claim if fails Problem(problem) {
-    any at, event in events {
-      problem.line == event.line
-        and is_possible(events[..at], as_of)
-        and not can_follow(events[..at], event, as_of)
     }
   }
 
@@ -118,6 +122,7 @@ pub fn join(events: [Event], as_of: Date) -> List<Stay> {
 
     invariant (previous is none) == stays.is_empty()
     invariant is_possible(events[..at], as_of)
+    invariant every stay in stays { is_backed_by(stay, events, as_of) }
     invariant is_never_placed_on_leaving(stays, turns(events[..at], as_of))
     invariant stays.size
       <= handovers(events[..at]) + if last_outcome(stays) is none | some(:died) { 1 } else { 0 }

@@ -1,5 +1,5 @@
-// Says what an animal's events mean, for the claims in stays.stet. It works from the events alone,
-// and never runs.
+// Says what an animal's events mean, for the claims in stays.stet. It never runs, and calls none of
+// the code that it checks.
 part of stays
 
 // All of a stay that the estimates use, which is all but its home.
@@ -31,20 +31,22 @@ pub spec fn stays_on_record(events: [Event], as_of: Date) -> [BareStay] {
   range_list(0, (all.size + 1) / 2).map(pair => stay_from(all, 2 * pair, as_of))
 }
 
-// This doesn't call `outcome_of`, so that a slip there can't pass for right.
 spec fn stay_from(all: [Event], at: Int, as_of: Date) -> BareStay {
   start = all.get(at)?.date else as_of
   going = all.get(at + 1)
     else return BareStay { start, days: days_between(start, as_of), outcome: none }
-  outcome: Outcome? = match going.kind {
+  BareStay { start, days: days_between(start, going.date), outcome: outcome_on_record(going) }
+}
+
+// This doesn't call `outcome_of`, so that a slip there can't pass for right.
+spec fn outcome_on_record(going: Event) -> Outcome? {
+  match going.kind {
     :adoption => :adopted
     :returning => :returned
     :transfer => :transferred
     :death => :died
     :intake | :move | :placement => none
   }
-
-  BareStay { start, days: days_between(start, going.date), outcome }
 }
 
 pub spec fn is_possible(events: [Event], as_of: Date) -> Bool {
@@ -107,10 +109,11 @@ spec fn is_never_placed_on_leaving(stays: [Stay], all: [Event]) -> Bool {
   }
 }
 
+// A stay only has an outcome if a record says so. This looks at the events, and not at `turns`.
 spec fn is_backed_by(stay: Stay, events: [Event], as_of: Date) -> Bool {
   if stay.outcome is none { return stay.days == days_between(stay.start, as_of) }
   any event in events {
-    outcome_of(event.kind) == stay.outcome
+    outcome_on_record(event) == stay.outcome
       and stay.days == days_between(stay.start, event.date)
       and days_between(event.date, as_of) >= 0
   }
