@@ -5,6 +5,7 @@ import system
 import time { Date }
 import zone
 import ./chart
+import ./csv_file
 import ./daily
 import ./findings { Findings, Question, Refusal }
 import ./plot
@@ -66,7 +67,7 @@ fn warn_of_later_records(animals: [Animal], as_of: Date) {
 // isn't read, as that could wait forever, or take another program's input.
 fn holds_records(path: Path) -> Bool {
   found = io.stat(path) else return false
-  found.kind == :file and records.begins_with_header(io.read(path))
+  found.kind == :file and csv_file.begins_with_header(io.read(path))
 }
 
 // Only `is_within` can compare files that don't exist yet, but it fails for a pipe.
@@ -104,7 +105,7 @@ fn is_printed(output: cli.File?) -> Bool {
 
 fn run(options: Options) {
   input = io.reader_or_stdin(options.file.path()).read_all()
-  animals = records.parse(records.decode(input))
+  animals = records.parse(csv_file.decode(input))
   as_of = choose_date(options.as_of, animals)
   warn_of_later_records(animals, as_of)
   guests = shelter.guests(animals, as_of)

@@ -2,6 +2,7 @@
 import csv
 import time { Date }
 import unicode
+import ./csv_file { CsvFile }
 
 pub table Kind | word: Str {
   intake       | "intake"
@@ -30,10 +31,6 @@ pub data Problem { line: Int, message: Text }
 // Holds every problem that was found, so that the user can mend them all in one go.
 pub data BadRecords { problems: List<Problem> }
 
-const required_columns: [Str] = ["animal", "date", "event", "species"]
-const optional_columns: [Str] = ["born", "name", "home"]
-const separators: [csv.Separator] = [',', ';', '\t', '|']
-
 // A date before `earliest` is taken for a slip in the year, or a spreadsheet's placeholder.
 table DateColumn | earliest: Date                        | advice: Str {
   date           | Date { year: 1980, month: 1, day: 1 } | ""
@@ -48,23 +45,6 @@ data Spellings { by_key: Map<Text, Text> = Map() }
 
 fn Spellings.usual(edit self, written: Str) -> Text {
   @by_key.get_or_insert_by(unicode.name_key(written), () => unicode.nfc(unicode.lower(written)))
-}
-
-pub fn decode(file: [u8]) -> Str {
-  file.utf8() else {
-    lines_before = file.split('\n').list().find_where(line => line.utf8() is none)
-      else panic("a line break is never inside a character")
-    message = "this isn't UTF-8 text, so save the file as \"CSV UTF-8\""
-    fail BadRecords { problems: [Problem { line: lines_before + 1, message }] }
-  }
-}
-
-// The rows below the header don't matter, even if they aren't CSV or UTF-8.
-pub fn begins_with_header(file: [u8]) -> Bool {
-  text = file.utf8_lossy()
-  var reader = csv.reader(text, find_separator(text))
-  names = read_header(edit reader) catch csv.ParseError(_) { return false }
-  header_faults(names).is_empty()
 }
 
 // Returns the animals in the order that the file first mentions them.
@@ -121,18 +101,16 @@ fn read_rows(text: Str, edit problems: List<Problem>) -> List<Animal> {
     }
   }
 
-  // A `named_reader` would refuse extra columns that share a name, and blank rows of other widths.
-  var reader = csv.reader(text, find_separator(text))
-  names = read_header(edit reader)
-  for message in header_faults(names) { problems.push(Problem { line: reader.line, message }) }
+  var file = CsvFile.open(text)
+  for message in file.header_faults() { problems.push(Problem { line: file.line(), message }) }
   if not problems.is_empty() { return [] }
 
   var animals = Map<Text, Animal>(), spellings = Spellings {}
-  while next_filled_row(edit reader) {
+  while file.next_row() {
     invariant every _, animal in animals { has_no_early_date(animal) }
     invariant every _, animal in animals { has_home_for_each_placement(animal) }
 
-    row = Row { line: reader.line, names, cells: reader.row }
+    row = Row { line: file.line(), names: file.names, cells: file.cells() }
     add_row(edit animals, edit spellings, row) catch Problem(problem) { problems.push(problem) }
   }
 
@@ -145,44 +123,6 @@ fn read_rows(text: Str, edit problems: List<Problem>) -> List<Animal> {
   }
 
   animals.values()
-}
-
-// Only the header decides. `csv.guess_separator` looks at the rows too, so notes can mislead it.
-fn find_separator(text: Str) -> csv.Separator {
-  separators.max_by(separator => header_fit(text, separator)) else panic("there are separators")
-}
-
-// The best separator finds the most required columns. If none finds any, the right fault is still
-// reported, by the one that gets past the most blank rows, and then splits the header the most.
-fn header_fit(text: Str, separator: csv.Separator) -> (Int, Int, Int) {
-  var reader = csv.reader(text, separator)
-  names = read_header(edit reader) catch csv.ParseError(e) {
-    // The wrong separator makes quotes look misplaced, but not line endings.
-    return (0, reader.line, if e.kind == :bare_cr { 1 } else { 0 })
-  }
-
-  (required_columns.count(column => names.any(name => name == column)), reader.line, names.size)
-}
-
-fn read_header(edit reader: csv.Reader) -> List<Text> {
-  if not next_filled_row(edit reader) { return [] }
-  reader.row.map(name => unicode.lower(unicode.trim(name)))
-}
-
-fn next_filled_row(edit reader: csv.Reader) -> Bool {
-  while reader.next() {
-    if not reader.row.all(it => it.is_blank()) { return true }
-  }
-
-  false
-}
-
-fn header_faults(names: [Text]) -> List<Text> {
-  missing = required_columns.filter(column => not names.any(name => name == column))
-  doubled =
-    (required_columns + optional_columns).filter(column => names.count(name => name == column) > 1)
-  missing.map(column => "the header has no \"{column}\" column")
-    + doubled.map(column => "the header has more than one \"{column}\" column")
 }
 
 fn add_row(edit animals: Map<Text, Animal>, edit spellings: Spellings, row: Row) {
