@@ -1,7 +1,7 @@
 // Turns a file's bytes into a header and rows of cells, with whichever separator suits the header.
 import csv
 import unicode
-import ./records { BadRecords, Problem }
+import ./problems { BadRecords, Problem }
 
 const required_columns: [Str] = ["animal", "date", "event", "species"]
 const optional_columns: [Str] = ["born", "name", "home"]

@@ -9,6 +9,7 @@ import ./csv_file
 import ./daily
 import ./findings { Findings, Question, Refusal }
 import ./plot
+import ./problems { BadRecords }
 import ./records { Animal }
 import ./report
 import ./shelter
@@ -139,7 +140,7 @@ fn main() -> u8 {
   options = cli.read<Options>("how-long") catch e { return cli.report(e) }
   run(options) catch failure {
     return match failure {
-      records.BadRecords(bad) => {
+      BadRecords(bad) => {
         for problem in bad.problems { complain("line {problem.line}: {problem.message}") }
         exit_bad_records
       }

@@ -1,21 +1,10 @@
-// Reads a coordinator's CSV file, which has one row for each thing that happened to an animal.
+// Gathers the rows of a coordinator's CSV file into animals, each with its details and its events.
 import csv
 import time { Date }
 import unicode
 import ./csv_file { CsvFile }
-
-pub table Kind | word: Str {
-  intake       | "intake"
-  move         | "move"
-  adoption     | "adoption"
-  returning    | "return"
-  transfer     | "transfer"
-  death        | "death"
-  placement    | "placement"
-}
-
-// `home` is empty if the row names none.
-pub data Event { line: Int, date: Date, kind: Kind, home: Text = "" }
+import ./problems { BadRecords, Problem }
+import ./rows { Event, Row }
 
 // The events are in the order that they happened.
 pub data Animal {
@@ -25,20 +14,6 @@ pub data Animal {
   born: Date? = none,
   events: List<Event> = [],
 }
-
-pub data Problem { line: Int, message: Text }
-
-// Holds every problem that was found, so that the user can mend them all in one go.
-pub data BadRecords { problems: List<Problem> }
-
-// A date before `earliest` is taken for a slip in the year, or a spreadsheet's placeholder.
-table DateColumn | earliest: Date                        | advice: Str {
-  date           | Date { year: 1980, month: 1, day: 1 } | ""
-  born           | Date { year: 1910, month: 1, day: 1 } | " (leave the cell empty if the birth date is unknown)"
-}
-
-// `names` is the header, in lower case.
-data Row { line: Int, names: [Text], cells: [Text] }
 
 // A species keeps its first spelling, in lower case, since its key may not be a word: ß becomes ss.
 data Spellings { by_key: Map<Text, Text> = Map() }
@@ -126,27 +101,7 @@ fn read_rows(text: Str, edit problems: List<Problem>) -> List<Animal> {
 }
 
 fn add_row(edit animals: Map<Text, Animal>, edit spellings: Spellings, row: Row) {
-  if row.cells.size != row.names.size {
-    message = "this row has {row.cells.size.with_noun("cell", "cells")}, but the header has {row.names.size}"
-    fail Problem { line: row.line, message }
-  }
-
-  id = cell(row, "animal")
-  if id.is_empty() {
-    fail Problem { line: row.line, message: "the animal's id is missing" }
-  }
-
-  event = Event {
-    line: row.line,
-    date: date_cell(row, :date),
-    kind: kind_cell(row),
-    home: cell(row, "home"),
-  }
-
-  if event.kind == :placement and event.home.is_empty() {
-    fail Problem { line: row.line, message: "a placement needs a home" }
-  }
-
+  (id, event) = row.id_and_event()
   edit animal = animals.get_or_insert(id, Animal { id })
   add_details(edit animal, edit spellings, row)
   animal.events.push(event)
@@ -154,7 +109,7 @@ fn add_row(edit animals: Map<Text, Animal>, edit spellings: Spellings, row: Row)
 
 // Any of an animal's rows may describe it. If two disagree, an id was probably used twice.
 fn add_details(edit animal: Animal, edit spellings: Spellings, row: Row) {
-  species = spellings.usual(cell(row, "species"))
+  species = spellings.usual(row.cell("species"))
   if not species.is_empty() {
     if not animal.species.is_empty() and animal.species != species {
       message = "{animal.id}'s species is {species} here, but {animal.species} in a row above"
@@ -164,8 +119,7 @@ fn add_details(edit animal: Animal, edit spellings: Spellings, row: Row) {
     animal.species = species
   }
 
-  if not cell(row, "born").is_empty() {
-    born = date_cell(row, :born)
+  if row.born() is some(born) {
     if animal.born is some(known) and known != born {
       message = "{animal.id} was born on {born} here, but on {known} in a row above"
       fail Problem { line: row.line, message }
@@ -174,7 +128,7 @@ fn add_details(edit animal: Animal, edit spellings: Spellings, row: Row) {
     animal.born = born
   }
 
-  if not cell(row, "name").is_empty() { animal.name = cell(row, "name") }
+  if not row.cell("name").is_empty() { animal.name = row.cell("name") }
 }
 
 fn identity_problem(animal: Animal) -> Problem? {
@@ -188,29 +142,4 @@ fn identity_problem(animal: Animal) -> Problem? {
   }
 
   none
-}
-
-// An optional column that the file leaves out reads as empty.
-fn cell(row: Row, column: Str) -> Str {
-  at = row.names.find_where(name => name == column) else return ""
-  unicode.trim(row.cells[at])
-}
-
-fn date_cell(row: Row, column: DateColumn) -> Date {
-  written = cell(row, column.name)
-  fault: Text = match Date.parse(written) {
-    some(date) if date >= column.earliest => return date
-    some(_) => "is before {column.earliest}, the earliest allowed{column.advice}"
-    none => "isn't a date such as 2025-03-31"
-  }
-
-  fail Problem { line: row.line, message: "\"{written}\" under \"{column.name}\" {fault}" }
-}
-
-fn kind_cell(row: Row) -> Kind {
-  written = cell(row, "event")
-  Kind.all.first_where(kind => kind.word.equals_no_case_ascii(written)) else fail Problem {
-    line: row.line,
-    message: "the event \"{written}\" isn't one of {Kind.all.map(kind => kind.word).join(", ")}",
-  }
 }

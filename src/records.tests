@@ -1,3 +1,5 @@
+import ./rows { Kind }
+
 const header = "animal,date,event,species,born,name,home\n"
 
 fn problems_in(text: Str) -> List<Text> {

@@ -1,7 +1,8 @@
 // Gathers every animal's stays, and sorts them into groups by species and age.
 import time { Date, days_between }
 import ./curve { Curve }
-import ./records { Animal, BadRecords, Problem }
+import ./problems { BadRecords, Problem }
+import ./records { Animal }
 import ./stays { Outcome, BareStay, Stay }
 
 pub table Age | label: Str {

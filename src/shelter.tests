@@ -1,4 +1,4 @@
-import ./records { Kind }
+import ./rows { Kind }
 import ./samples { Drawn }
 
 fn date(text: Str) -> Date { Date.parse(text) else panic("that's a date") }

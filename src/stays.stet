@@ -1,7 +1,8 @@
 // Joins one animal's events into stays. A stay runs from an arrival to an outcome, through any
 // number of foster homes.
 import time { Date, days_between }
-import ./records { Event, Kind, Problem }
+import ./problems { Problem }
+import ./rows { Event, Kind }
 
 part stays_spec, stays_proofs
 
