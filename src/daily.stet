@@ -2,7 +2,7 @@
 import csv
 import ./curve { Share, everyone }
 import ./findings { Findings }
-import ./shelter { Group }
+import ./shelter { Group, NameColumn }
 import ./stays { Outcome }
 
 // Without this, Excel misreads letters that aren't ASCII.
@@ -12,20 +12,20 @@ pub fn sheet(found: Findings) -> Text {
   var writer = csv.Writer.for_people(',')
   counts = Outcome.all.map(outcome => "{outcome.label}")
   shares = Outcome.all.map(outcome => "share_{outcome.label}")
-  var labels: List<Text> = ["species", "age"]
-  if found.question.split is not none { labels.push("period") }
-  writer.write_row(labels + ["day", "remaining"] + counts + ["waiting"] + shares)
+  columns = shelter.name_columns(found.question.split)
+  names = columns.map(column => "{column.name}")
+  writer.write_row(names + ["day", "remaining"] + counts + ["waiting"] + shares)
   for group in found.groups {
-    for day in 0..group.curve.days.size { writer.write_row(row(group, day)) }
+    for day in 0..group.curve.days.size { writer.write_row(row(group, columns, day)) }
   }
 
   byte_order_mark + writer.take_text()
 }
 
-fn row(group: Group, day: Size) -> List<Text> {
+fn row(group: Group, columns: [NameColumn], day: Size) -> List<Text> {
   counts = group.curve.days[day]
   waiting = counts.in_care - counts.leaving.sum() - group.curve.remaining(day + 1)
-  var cells = group.labels()
+  var cells = columns.map(column => group.cell(column))
   cells.push("{day}")
   cells.push("{counts.in_care}")
   for count in counts.leaving { cells.push("{count}") }

@@ -38,9 +38,9 @@ fn chances_table(found: Findings) -> Text {
 
 // A table with a row of figures for each group.
 fn group_table(found: Findings, headings: [Text], figures: fn(Group) -> List<Text>) -> Text {
-  var labels: List<Text> = ["Species", "Age"]
-  if found.question.split is not none { labels.push("Period") }
-  lined_up(labels, headings, found.groups.map(group => group.labels() + figures(group)))
+  columns = shelter.name_columns(found.question.split)
+  rows = found.groups.map(group => columns.map(column => group.cell(column)) + figures(group))
+  lined_up(columns.map(column => "{column.heading}"), headings, rows)
 }
 
 fn changes_table(all: [Change], split: Date) -> Text {

@@ -168,15 +168,29 @@ fn Guest.group_key(self, split: Date?) -> (Text, Age, Period?) {
   (@species, @age, period_of(@stay.start, split))
 }
 
-// Returns the cells that name a group in a table.
-pub fn Group.labels(self) -> List<Text> {
-  var cells: List<Text> = [@species, @age.label]
-  if @period is some(period) { cells.push(period.name) }
-  cells
+// The columns that can name a group in a table.
+pub table NameColumn | heading: Str {
+  species            | "Species"
+  age                | "Age"
+  period             | "Period"
+}
+
+pub fn name_columns(split: Date?) -> List<NameColumn> {
+  if split is none { [:species, :age] } else { [:species, :age, :period] }
+}
+
+pub fn Group.cell(self, column: NameColumn) -> Text {
+  match column {
+    :species => @species
+    :age => @age.label
+    :period => (@period else panic("with a split, every group has a period")).name
+  }
 }
 
 // Names a group among those of its species.
-pub fn Group.title(self) -> Text { @labels()[1..].join(", ") }
+pub fn Group.title(self) -> Text {
+  if @period is some(period) { "{@age.label}, {period.name}" } else { @age.label }
+}
 
 // Counts the stays with this outcome, or with none, those that are still waiting.
 pub fn Group.count(self, outcome: Outcome?) -> Size {
