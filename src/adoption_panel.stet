@@ -11,8 +11,10 @@ pub const most_ticks = 9
 const row_height = 21.0
 const table_offset = 66.0
 
-// How far the table reaches below the plot.
-pub fn table_height(groups: [Group]) -> F64 { table_offset + row_height * F64(groups.size) }
+// Where the table below the plot ends.
+pub fn bottom(area: Plot, groups: [Group]) -> F64 {
+  area.bottom() + table_offset + row_height * F64(groups.size)
+}
 
 pub fn draw(area: Plot, groups: [Group]) -> Html {
   curves = groups.map(group => adoption_curve(area, group))

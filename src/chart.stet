@@ -18,6 +18,16 @@ const title = "How long until adoption"
 const width = 1200.0
 const margin = 40.0
 
+// A species has its adoption curves on the left, and its plots of outcomes on the right.
+const curves_left = 190.0
+const split_curves_left = 214.0  // A period makes a row's label longer.
+const curves_right = 730.0
+const curves_height = 260.0
+const outcomes_left = 780.0
+const gap_above_plots = 78.0
+const gap_above_changes = 42.0
+const gap_below_species = 28.0
+
 // With no `last_day`, the axis covers the longest stay.
 pub fn draw(shown: Findings, last_day: LastDay?) -> Text {
   groups = shown.groups
@@ -67,21 +77,39 @@ fn section_heading(y: F64, words: Str) -> Html {
 }
 
 fn species_section(edit y: F64, groups: [Group], last_day: LastDay, split: Date?) -> Html {
-  var out = section_heading(y, "{capitalized(groups[0].species)}: {totals(groups)}")
-  left = if split is none { 190.0 } else { 214.0 }  // A period makes a row's label longer.
-  area = Plot { left, top: y + 78.0, width: 730.0 - left, height: 260.0, last_day }
-  out.add(adoption_panel.draw(area, groups))
-  if split is some(date) { out.add(adoption_panel.period_key(area, date)) }
-  out.add(outcome_panel.draw(780.0, area.top, groups, last_day))
-  var bottom = area.bottom() + adoption_panel.table_height(groups)
-  if split is some(date) {
-    changed = changes.find(groups)
-    out.add(change_panel.draw(margin, bottom + 42.0, changed, date))
-    bottom += 42.0 + change_panel.height(changed)
+  name = section_heading(y, "{capitalized(groups[0].species)}: {totals(groups)}")
+  top = y + gap_above_plots
+  side = match split {
+    none => plain_side(top, groups, last_day)
+    some(date) => split_side(top, groups, last_day, date)
   }
 
-  y = max(bottom, area.top + outcome_panel.height(groups)) + 28.0
-  out
+  outcomes = outcome_panel.draw(outcomes_left, top, groups, last_day)
+  y = max(side.bottom, top + outcome_panel.height(groups)) + gap_below_species
+  "{name}{side.curves}{outcomes}{side.changes}"
+}
+
+// The left side of a species' section. `curves` includes the table of animals remaining.
+data Side { curves: Html, changes: Html = "", bottom: F64 }
+
+fn plain_side(top: F64, groups: [Group], last_day: LastDay) -> Side {
+  area = curves_area(curves_left, top, last_day)
+  Side { curves: adoption_panel.draw(area, groups), bottom: adoption_panel.bottom(area, groups) }
+}
+
+fn split_side(top: F64, groups: [Group], last_day: LastDay, split: Date) -> Side {
+  area = curves_area(split_curves_left, top, last_day)
+  changed = changes.find(groups)
+  changes_top = adoption_panel.bottom(area, groups) + gap_above_changes
+  Side {
+    curves: "{adoption_panel.draw(area, groups)}{adoption_panel.period_key(area, split)}",
+    changes: change_panel.draw(margin, changes_top, changed, split),
+    bottom: changes_top + change_panel.height(changed),
+  }
+}
+
+fn curves_area(left: F64, top: F64, last_day: LastDay) -> Plot {
+  Plot { left, top, width: curves_right - left, height: curves_height, last_day }
 }
 
 fn residents_section(edit y: F64, found: [Resident], long_term: Size) -> Html {
