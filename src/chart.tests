@@ -1,4 +1,5 @@
 import ./findings { Question }
+import ./picture { Element, Picture }
 import ./records
 import ./report
 import ./samples { Days, Drawn, Sample, Visit }
@@ -7,16 +8,16 @@ import ./stays { Outcome, Stay }
 
 const as_of = Date { year: 2025, month: 1, day: 31 }
 
-fn chart_of(rows: Str, last_day: LastDay? = none, split: Date? = none) -> Text {
-  animals = records.parse("animal,date,event,species\n{rows}")
-  draw(Findings(shelter.guests(animals, as_of), Question { as_of, long_term: 5, split }), last_day)
+fn picture_of(shown: Findings, last_day: LastDay? = none) -> Picture {
+  Picture(draw(shown, last_day))
 }
 
-// Returns what's between `open` and `close` in each element whose classes begin with `class`.
-fn found(picture: Str, class: Str, open: Str = ">", close: Str = "<") -> List<Text> {
-  picture.lines().filter(line => line.contains("class='{class}")).map(line => {
-    "{(line.cut_text(open).1 else panic("the element has that part")).cut_text(close).0}"
-  })
+fn chart_of(rows: Str, last_day: LastDay? = none, split: Date? = none) -> Picture {
+  animals = records.parse("animal,date,event,species\n{rows}")
+  picture_of(
+    Findings(shelter.guests(animals, as_of), Question { as_of, long_term: 5, split }),
+    last_day,
+  )
 }
 
 const three_cats = """
@@ -32,55 +33,52 @@ const three_cats = """
 test "a curve steps up on an adoption's day, and stops at the longest wait" {
   // Each day is 60 wide, from 190, and the shares run from 468 up to 208.
   picture = chart_of(three_cats, 9)
-  expect found(picture, "curve", "points='", "'") == ["190,468 310,468 310,381.3 550,381.3"]
-  expect found(picture, "tick", "points='", "'") == ["550,376.3 550,386.3"]
+  expect picture.points("curve") == ["190,468 310,468 310,381.3 550,381.3"]
+  expect picture.points("tick") == ["550,376.3 550,386.3"]
 }
 
 test "while an animal waits, a curve and its bands hold level only to the end of the span" {
   rows = "A,2025-01-25,intake,cat\nA,2025-01-27,adoption,\nB,2025-01-30,intake,cat"
 
   // The span is 6 days. Each is 60 wide in the curve, from 190, and 2 wide in a band, from 780.
-  expect found(chart_of(rows, 9), "curve", "points='", "'") == ["190,468 310,468 310,208 550,208"]
-  expect found(chart_of(rows, 89), "band adopted", "points='", "'")
-    == ["780,376 784,376 784,270 792,270 792,376"]
+  expect chart_of(rows, 9).points("curve") == ["190,468 310,468 310,208 550,208"]
+  expect chart_of(rows, 89).points("band adopted") == ["780,376 784,376 784,270 792,270 792,376"]
 }
 
 test "a short axis cuts the curve off" {
   picture = chart_of(three_cats, 1)
-  expect found(picture, "curve", "points='", "'") == ["190,468 730,468"]
-  expect found(picture, "tick").is_empty()
-  expect found(chart_of(three_cats, 6), "tick").size == 1
+  expect picture.points("curve") == ["190,468 730,468"]
+  expect picture.all("tick").is_empty()
+  expect chart_of(three_cats, 6).all("tick").size == 1
 }
 
 test "a median is only marked on a curve that reaches one half" {
-  expect found(chart_of(three_cats), "median").is_empty()
+  expect chart_of(three_cats).all("median").is_empty()
   picture = chart_of(three_cats + "D,2025-01-01,intake,cat\nD,2025-01-04,adoption,", 9)
-  expect found(picture, "median", "cx='", "'") == ["370"]
+  expect picture.all("median").map(dot => dot.x) == ["370"]
 }
 
 test "a median is only printed for a curve that reaches one half" {
-  expect found(chart_of(three_cats), "wait") == ["Median wait: not reached"]
+  expect chart_of(three_cats).words("wait") == ["Median wait: not reached"]
   picture = chart_of(three_cats + "D,2025-01-01,intake,cat\nD,2025-01-04,adoption,")
-  expect found(picture, "wait") == ["Median wait: 3 days"]
+  expect picture.words("wait") == ["Median wait: 3 days"]
 }
 
 test "adoptions are stacked from the bottom, and other outcomes from the top" {
   // Each day is 2 wide, from 780, and the shares run from 376 up to 270.
   picture = chart_of(three_cats, 89)
-  expect found(picture, "band adopted", "points='", "'")
-    == ["780,376 784,376 784,340.7 792,340.7 792,376"]
-  expect found(picture, "band transferred", "points='", "'")
-    == ["780,270 788,270 788,305.3 792,305.3 792,270"]
+  expect picture.points("band adopted") == ["780,376 784,376 784,340.7 792,340.7 792,376"]
+  expect picture.points("band transferred") == ["780,270 788,270 788,305.3 792,305.3 792,270"]
 }
 
 test "each long-term resident has a row, with a bar for a median ahead" {
   picture = chart_of(
     three_cats + "D,2025-01-01,intake,cat\nD,2025-01-21,adoption,\nE,2025-01-01,intake,cat"
   )
-  expect found(picture, "animal") == ["E", "C"]
-  expect found(picture, "figure").join("|")
+  expect picture.words("animal") == ["E", "C"]
+  expect picture.words("figure").join("|")
     == "30 days|-|-|not reached|no stays|6 days|-|-|14 days|only 2 stays"
-  expect found(picture, "ahead").size == 1
+  expect picture.all("ahead").size == 1
 }
 
 type DayOfMonth = Int where 1 <= it <= 31
@@ -96,32 +94,19 @@ test "the counts under the axis match the records" (more: List<(DayOfMonth, DayO
   }
 
   picture = chart_of(rows)
-  days = found(picture, "day").filter_map(label => label.to_int())
+  days = picture.words("day").filter_map(label => label.to_int())
   expect lengths.all(length => length <= days[days.size - 1])
-  expect found(picture, "count") == days.map(day => "{lengths.count(length => length >= day)}")
-  expect found(picture, "count", "x='", "'") == found(picture, "day", "x='", "'")
+  expect picture.words("count") == days.map(day => "{lengths.count(length => length >= day)}")
+  expect picture.all("count").map(count => count.x) == picture.all("day").map(day => day.x)
 }
 
 type AxisEnd = Int where 1 <= it <= 200
 
-data Label { class: Text, x: Text, y: Text, words: Text }
-
-fn labels_in(picture: Str) -> List<Label> {
-  picture.lines().filter(line => line.starts_with("<text ")).map(line => {
-    Label {
-      class: found(line, "", "class='", "'")[0],
-      x: found(line, "", " x='", "'")[0],
-      y: found(line, "", " y='", "'")[0],
-      words: found(line, "")[0],
-    }
-  })
-}
-
 // Reads the tables as a person would: each count by the heading and the day that are above it, and
 // by the age that's beside it.
-fn counts_as_read(picture: Str) -> List<Text> {
+fn counts_as_read(picture: Picture) -> List<Text> {
   var counts = List<Text>()
-  labels = labels_in(picture)
+  labels = picture.labels()
   for at, count in labels {
     if not count.class.starts_with("count") { continue }
     top = labels[..at].find_last_where(it => it.class == "heading") else panic("it has no heading")
@@ -141,8 +126,8 @@ test "the counts match the records for each species and age, on any axis" (
   axis_end: AxisEnd?,
 ) {
   sample = drawn.each_sample()
-  picture = draw(sample.findings(), axis_end.map(day => LastDay(day)))
-  days = Set.of(found(picture, "day").filter_map(label => label.to_int())).keys()
+  picture = picture_of(sample.findings(), axis_end.map(day => LastDay(day)))
+  days = Set.of(picture.words("day").filter_map(label => label.to_int())).keys()
   var expected = List<Text>()
   for group in sample.expected() {
     expect days.size >= 2 and days[0] == 0
@@ -175,7 +160,7 @@ test "each group has its own median, even if the axis is too short for its dot" 
   axis_end: AxisEnd,
 ) {
   sample = drawn.each_sample()
-  picture = draw(sample.findings(), LastDay(axis_end))
+  picture = picture_of(sample.findings(), LastDay(axis_end))
   var waits = List<Text>(), dots = List<Text>()
   for group in sample.expected() {
     match group.curve.median() {
@@ -187,13 +172,13 @@ test "each group has its own median, even if the axis is too short for its dot" 
     }
   }
 
-  expect found(picture, "wait") == waits
-  expect found(picture, "median", "class='", "'") == dots
+  expect picture.words("wait") == waits
+  expect picture.classes("median") == dots
 }
 
 // Returns each line's corners, as fractions of its plot, measured from where the line begins.
-fn lines_in(picture: Str, class: Str, across: F64, down: F64) -> List<List<(F64, F64)>> {
-  found(picture, class, "points='", "'").map(listed => {
+fn lines_in(picture: Picture, class: Str, across: F64, down: F64) -> List<List<(F64, F64)>> {
+  picture.points(class).map(listed => {
     points = listed.words().map(point => point.split(',').filter_map(number => number.to_float()))
     points.map(point => ((point[0] - points[0][0]) / across, (point[1] - points[0][1]) / down))
   })
@@ -241,10 +226,10 @@ test "a new shelter's curve and bands stop where its records do" (
 }
 
 fn expect_lines(sample: Sample, axis_end: AxisEnd) {
-  picture = draw(sample.findings(), LastDay(axis_end))
+  picture = picture_of(sample.findings(), LastDay(axis_end))
   groups = sample.expected()
   curves = lines_in(picture, "curve", if sample.split is none { 540.0 } else { 516.0 }, -260.0)
-  expect found(picture, "curve", "class='curve ", "'") == groups.map(group => look_of(group))
+  expect picture.classes("curve") == groups.map(group => "curve {look_of(group)}")
   for at, group in groups {
     expect_steps(curves[at], sample, group, [:adopted], axis_end)
   }
@@ -268,30 +253,30 @@ fn expect_lines(sample: Sample, axis_end: AxisEnd) {
   }
 
   // A band would hide any smaller one that was drawn before it.
-  expect found(picture, "band", "class='band ", "'").join(" ")
+  expect picture.classes("band").map(class => class.trim_prefix("band ")).join(" ")
     == groups.map(_ => "in-care adopted died transferred returned").join(" ")
 }
 
 test "text from the records can't break the picture" {
-  expect found(chart_of("A,2025-01-01,intake,<b>&\u{1}"), "heading")[0]
+  expect chart_of("A,2025-01-01,intake,<b>&\u{1}").words("heading")[0]
     == "&lt;b&gt;&amp;\u{fffd}: 1 stay, 1 still waiting"
 }
 
 test "the totals and the axis come from the kept stays, and the residents from all" {
   animals = records.parse("animal,date,event,species\n{three_cats}R,2024-01-01,intake,rabbit")
   question = Question { as_of, long_term: 5, from: Date { ..as_of, day: 2 } }
-  picture = draw(Findings(shelter.guests(animals, as_of), question), none)
-  expect found(picture, "strong")[0] == "1 stay, 1 still waiting, as of 2025-01-31"
-  expect found(picture, "note")
+  picture = picture_of(Findings(shelter.guests(animals, as_of), question))
+  expect picture.words("strong")[0] == "1 stay, 1 still waiting, as of 2025-01-31"
+  expect picture.words("note")
     == ["Left out: 3 stays that began before 2025-01-02, 1 still waiting"]
-  expect found(picture, "heading")
+  expect picture.words("heading")
     == ["Cat: 1 stay, 1 still waiting", "2 animals have been waiting for 5 days or more"]
-  expect found(picture, "day").join(" ") == "0 1 2 3 4 5 6 7"
-  expect found(picture, "animal") == ["R", "C"]
+  expect picture.words("day").join(" ") == "0 1 2 3 4 5 6 7"
+  expect picture.words("animal") == ["R", "C"]
 }
 
 fn resident_labels(sample: Sample, long_term: Days) -> List<Text> {
-  labels = labels_in(draw(sample.findings(long_term), none))
+  labels = picture_of(sample.findings(long_term)).labels()
   top = labels.find_last_where(label => label.class == "heading") else panic("they have a heading")
   labels[top..].map(label => label.words)
 }
@@ -303,19 +288,19 @@ test "the residents' table is the same whichever stays are shown" (drawn: Drawn,
 
 test "only a split chart has dashed curves, and a key says which they are" {
   picture = chart_of(three_cats, split: Date { ..as_of, day: 25 })
-  expect found(picture, "note") == ["Split at 2025-01-25, by the day each stay began"]
-  expect found(picture, "curve", "class='", "'") == ["curve unknown before", "curve unknown since"]
-  expect picture.contains(".curve.before, .key-line.before \{ stroke-dasharray:")
-  expect found(picture, "key-line", "class='key-line ", "'") == ["before", "since"]
-  expect found(picture, "period")
+  expect picture.words("note") == ["Split at 2025-01-25, by the day each stay began"]
+  expect picture.classes("curve") == ["curve unknown before", "curve unknown since"]
+  expect picture.source.contains(".curve.before, .key-line.before \{ stroke-dasharray:")
+  expect picture.classes("key-line") == ["key-line before", "key-line since"]
+  expect picture.words("period")
     == ["Dashed: began before 2025-01-25", "Solid: began since 2025-01-25"]
-  expect not chart_of(three_cats).contains("before")
+  expect not chart_of(three_cats).source.contains("before")
 }
 
 test "each group's outcomes are labeled, with an age's periods side by side" (drawn: Drawn) {
   sample = drawn.each_sample()
-  labels = labels_in(draw(sample.findings(), none))
-  var titles = List<Label>()
+  labels = picture_of(sample.findings()).labels()
+  var titles = List<Element>()
   for at, label in labels {
     if label.class.starts_with("wait") { titles.push(labels[at - 1]) }
   }
@@ -334,9 +319,9 @@ test "each group's outcomes are labeled, with an age's periods side by side" (dr
 }
 
 // Reads each row of changes, with the species whose heading is above it.
-fn changes_as_read(picture: Str) -> List<Text> {
+fn changes_as_read(picture: Picture) -> List<Text> {
   var rows = List<Text>(), species = ""
-  for line in labels_in(picture).chunks_by(label => label.y[..]) {
+  for line in picture.labels().chunks_by(label => label.y[..]) {
     if line[0].class == "heading" { species = line[0].words.cut(':').0.lower_ascii() }
     if line[0].class.starts_with("changes") {
       rows.push("{species}|{line.map(label => label.words).join("|")}")
@@ -364,13 +349,13 @@ test "each species has the changes that the summary gives it" (drawn: Drawn) {
     expected.append(own)
   }
 
-  expect changes_as_read(draw(shown, none)) == expected
+  expect changes_as_read(picture_of(shown)) == expected
 }
 
 data Bounds { left: F64, right: F64, top: F64, bottom: F64 }
 
 // This gives every character the width of a digit, which is more than these labels average.
-fn Label.bounds(self) -> Bounds {
+fn Element.bounds(self) -> Bounds {
   classes = @class.words().list()
   size = match @class[..] {
     "title" => 28.0
@@ -389,8 +374,8 @@ fn Bounds.overlaps(self, other: Bounds) -> Bool {
   @left < other.right and other.left < @right and @top < other.bottom and other.top < @bottom
 }
 
-fn expect_no_overlap(picture: Str) {
-  labels = labels_in(picture)
+fn expect_no_overlap(picture: Picture) {
+  labels = picture.labels()
   all = labels.map(label => label.bounds())
   for at, bounds in all {
     expect bounds.left >= 0.0
@@ -417,14 +402,14 @@ test "no text overlaps when a species has all eight groups" {
     split: Date.parse("2025-01-01"),
   }
 
-  picture = draw(Findings(shelter.guests(records.parse(rows), as_of), question), none)
-  expect found(picture, "curve").size == 9
-  expect found(picture, "changes").count(cell => cell == "+100 points") == 16
+  picture = picture_of(Findings(shelter.guests(records.parse(rows), as_of), question))
+  expect picture.all("curve").size == 9
+  expect picture.words("changes").count(cell => cell == "+100 points") == 16
   expect_no_overlap(picture)
 }
 
 test "no text overlaps, whichever groups there are" (drawn: Drawn) {
-  expect_no_overlap(draw(drawn.each_sample().findings(), none))
+  expect_no_overlap(picture_of(drawn.each_sample().findings()))
 }
 
 // These are Arial's own widths, in thousandths of the font's size, and not the chart's estimate.
@@ -459,7 +444,7 @@ const arial: [(Int, Str)] = [
 // Browsers take these from other fonts.
 const fallback: [(Int, Str)] = [(1000, "猫"), (1245, "🐶")]
 
-fn Label.text(self) -> Text {
+fn Element.text(self) -> Text {
   @words
     .replace("&lt;", "<")
     .replace("&gt;", ">")
@@ -468,9 +453,9 @@ fn Label.text(self) -> Text {
     .replace("&amp;", "&")
 }
 
-fn Label.left(self) -> F64 { @x.to_float() else panic("x is a number") }
+fn Element.left(self) -> F64 { @x.to_float() else panic("x is a number") }
 
-fn Label.right_in_arial(self) -> F64 {
+fn Element.right_in_arial(self) -> F64 {
   widths = @text().char_list().map(character => {
     (thousandths, _) = (arial + fallback).first_where(row => row.1.contains("{character}"))
       else panic("its width is listed")
@@ -490,7 +475,7 @@ fn labels_in_columns(
 ) -> List<Text> {
   stay = Stay { start: as_of, days: 0, outcome: none, home }
   guest = Guest { id, name, species, age, stay }
-  labels = labels_in(draw(Findings([guest], Question { as_of, long_term: 0 }), none))
+  labels = picture_of(Findings([guest], Question { as_of, long_term: 0 })).labels()
   [headings, cells] = labels.chunks_by(label => label.y[..]).list().last_items(2)
     else panic("the residents come last")
   for at in 0..3 {

@@ -1,6 +1,7 @@
 // The figures in the summary and the chart, and the date that they're counted up to.
 import server/scenarios { CommandResult, read_file, run_command }
 import ../main { header, summary, with_records }
+import ../picture { Picture }
 
 test "a record in the future is left out, with a warning" with scenarios {
   with_records(header + "A,2026-06-15,intake,cat,,,\nA,2026-06-16,adoption,,,,\n", () => {
@@ -178,10 +179,8 @@ test "each group's estimate has its own end, by the as-of date" with scenarios {
 // Saves the chart, and returns the words of each label that has this class.
 fn chart_labels(args: Str, class: Str) -> List<Text> {
   expect run_command("in.csv --chart out.svg {args}").exit_code == 0
-  picture = read_file("out.svg") else panic("the chart was saved")
-  picture.lines()
-    .filter_map(line => line.cut_text("class='{class}'>").1)
-    .map(rest => "{rest.cut('<').0}")
+  saved = Picture(read_file("out.svg") else panic("the chart was saved"))
+  saved.labels().filter(label => label.class == class).map(label => label.words)
 }
 
 test "--long-term reaches the chart, where equal waits are listed by id" with scenarios {
