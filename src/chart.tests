@@ -1,4 +1,5 @@
 import ./findings { Question }
+import ./measuring { characters, expect_no_overlap }
 import ./picture { Element, Picture }
 import ./records
 import ./report
@@ -102,25 +103,6 @@ test "the counts under the axis match the records" (more: List<(DayOfMonth, DayO
 
 type AxisEnd = Int where 1 <= it <= 200
 
-// Reads the tables as a person would: each count by the heading and the day that are above it, and
-// by the age that's beside it.
-fn counts_as_read(picture: Picture) -> List<Text> {
-  var counts = List<Text>()
-  labels = picture.labels()
-  for at, count in labels {
-    if not count.class.starts_with("count") { continue }
-    top = labels[..at].find_last_where(it => it.class == "heading") else panic("it has no heading")
-    section = labels[top..at]
-    age = section.first_where(it => it.y == count.y) else panic("it has no age")
-    day = section.first_where(it => it.class.starts_with("day") and it.x == count.x)
-      else panic("it has no day")
-    species = section[0].words.cut(':').0.lower_ascii()
-    counts.push("{species}, {age.words}, day {day.words}: {count.words}")
-  }
-
-  counts
-}
-
 test "the counts match the records for each species and age, on any axis" (
   drawn: Drawn,
   axis_end: AxisEnd?,
@@ -144,7 +126,7 @@ test "the counts match the records for each species and age, on any axis" (
     }
   }
 
-  expect counts_as_read(picture) == expected
+  expect picture.counts_as_read() == expected
 }
 
 fn look_of(group: Group) -> Text {
@@ -174,14 +156,6 @@ test "each group has its own median, even if the axis is too short for its dot" 
 
   expect picture.words("wait") == waits
   expect picture.classes("median") == dots
-}
-
-// Returns each line's corners, as fractions of its plot, measured from where the line begins.
-fn lines_in(picture: Picture, class: Str, across: F64, down: F64) -> List<List<(F64, F64)>> {
-  picture.points(class).map(listed => {
-    points = listed.words().map(point => point.split(',').filter_map(number => number.to_float()))
-    points.map(point => ((point[0] - points[0][0]) / across, (point[1] - points[0][1]) / down))
-  })
 }
 
 // Coordinates are rounded to a tenth, and every plot is over 100 each way.
@@ -228,7 +202,7 @@ test "a new shelter's curve and bands stop where its records do" (
 fn expect_lines(sample: Sample, axis_end: AxisEnd) {
   picture = picture_of(sample.findings(), LastDay(axis_end))
   groups = sample.expected()
-  curves = lines_in(picture, "curve", if sample.split is none { 540.0 } else { 516.0 }, -260.0)
+  curves = picture.lines("curve", if sample.split is none { 540.0 } else { 516.0 }, -260.0)
   expect picture.classes("curve") == groups.map(group => "curve {look_of(group)}")
   for at, group in groups {
     expect_steps(curves[at], sample, group, [:adopted], axis_end)
@@ -241,14 +215,14 @@ fn expect_lines(sample: Sample, axis_end: AxisEnd) {
     ("returned", 106.0, [:returned]),
   ]
   for (name, down, outcomes) in bands {
-    for at, band in lines_in(picture, "band {name}", 178.0, down) {
+    for at, band in picture.lines("band {name}", 178.0, down) {
       // The last corner only closes the shape.
       expect_steps(band[..band.size - 1], sample, groups[at], outcomes, axis_end)
     }
   }
 
   // The band for those in care lies behind the others, and ends where they do.
-  for at, band in lines_in(picture, "band in-care", 178.0, -106.0) {
+  for at, band in picture.lines("band in-care", 178.0, -106.0) {
     expect_steps([band[0], band[band.size - 1]], sample, groups[at], [], axis_end)
   }
 
@@ -318,19 +292,6 @@ test "each group's outcomes are labeled, with an age's periods side by side" (dr
   }
 }
 
-// Reads each row of changes, with the species whose heading is above it.
-fn changes_as_read(picture: Picture) -> List<Text> {
-  var rows = List<Text>(), species = ""
-  for line in picture.labels().chunks_by(label => label.y[..]) {
-    if line[0].class == "heading" { species = line[0].words.cut(':').0.lower_ascii() }
-    if line[0].class.starts_with("changes") {
-      rows.push("{species}|{line.map(label => label.words).join("|")}")
-    }
-  }
-
-  rows
-}
-
 test "each species has the changes that the summary gives it" (drawn: Drawn) {
   shown = drawn.each_sample().findings()
   printed = report.text(shown).cut_text("Change since").1 else ""
@@ -349,39 +310,7 @@ test "each species has the changes that the summary gives it" (drawn: Drawn) {
     expected.append(own)
   }
 
-  expect changes_as_read(picture_of(shown)) == expected
-}
-
-data Bounds { left: F64, right: F64, top: F64, bottom: F64 }
-
-// This gives every character the width of a digit, which is more than these labels average.
-fn Element.bounds(self) -> Bounds {
-  classes = @class.words().list()
-  size = match @class[..] {
-    "title" => 28.0
-    "heading" => 19.0
-    else => if classes.has("small") { 11.0 } else { 13.0 }
-  }
-
-  across = 0.56 * size * F64(@words.size)
-  anchor = if classes.has("end") { 1.0 } else if classes.has("middle") { 0.5 } else { 0.0 }
-  left = @left() - anchor * across
-  baseline = @y.to_float() else panic("y is a number")
-  Bounds { left, right: left + across, top: baseline - 0.9 * size, bottom: baseline + 0.25 * size }
-}
-
-fn Bounds.overlaps(self, other: Bounds) -> Bool {
-  @left < other.right and other.left < @right and @top < other.bottom and other.top < @bottom
-}
-
-fn expect_no_overlap(picture: Picture) {
-  labels = picture.labels()
-  all = labels.map(label => label.bounds())
-  for at, bounds in all {
-    expect bounds.left >= 0.0
-    clash = all[..at].find_where(other => other.overlaps(bounds))
-    expect clash.map(other => (labels[other].words, labels[at].words)) is none
-  }
+  expect picture_of(shown).changes_as_read() == expected
 }
 
 test "no text overlaps when a species has all eight groups" {
@@ -412,59 +341,6 @@ test "no text overlaps, whichever groups there are" (drawn: Drawn) {
   expect_no_overlap(picture_of(drawn.each_sample().findings()))
 }
 
-// These are Arial's own widths, in thousandths of the font's size, and not the chart's estimate.
-const arial: [(Int, Str)] = [
-  (191, "'"),
-  (222, "ijlł’"),
-  (260, "|"),
-  (278, " !,./:;I[\\]ftí"),
-  (333, "()-`r"),
-  (334, "\{}"),
-  (355, `"`),
-  (389, "*"),
-  (469, "^"),
-  (500, "Jcksvxyz"),
-  (556, "#$0123456789?L_abdeghnopqué"),
-  (584, "+<=>~"),
-  (611, "FTZßø"),
-  (625, "ъ"),
-  (667, "&ABEKPSVXYÉ"),
-  (690, "π"),
-  (722, "CDHNRUw"),
-  (778, "GOQÖ"),
-  (823, "щ"),
-  (833, "Mm"),
-  (889, "%"),
-  (944, "WŴ"),
-  (1000, "…Æ"),
-  (1010, "Ю"),
-  (1015, "@"),
-]
-
-// Browsers take these from other fonts.
-const fallback: [(Int, Str)] = [(1000, "猫"), (1245, "🐶")]
-
-fn Element.text(self) -> Text {
-  @words
-    .replace("&lt;", "<")
-    .replace("&gt;", ">")
-    .replace("&quot;", `"`)
-    .replace("&#39;", "'")
-    .replace("&amp;", "&")
-}
-
-fn Element.left(self) -> F64 { @x.to_float() else panic("x is a number") }
-
-fn Element.right_in_arial(self) -> F64 {
-  widths = @text().char_list().map(character => {
-    (thousandths, _) = (arial + fallback).first_where(row => row.1.contains("{character}"))
-      else panic("its width is listed")
-    thousandths
-  })
-
-  @left() + 0.013 * F64(widths.sum())
-}
-
 // Charts one resident, and returns its three labels. Each has to end before the next column.
 fn labels_in_columns(
   id: Str,
@@ -479,7 +355,7 @@ fn labels_in_columns(
   [headings, cells] = labels.chunks_by(label => label.y[..]).list().last_items(2)
     else panic("the residents come last")
   for at in 0..3 {
-    expect cells[at].right_in_arial() + 2.0 <= headings[at + 1].left()
+    expect measuring.right_in_arial(cells[at]) + 2.0 <= headings[at + 1].anchor()
   }
 
   cells[..3].map(cell => cell.text())
@@ -502,8 +378,6 @@ fn expect_to_fit(id: Str, name: Str, species: Str, home: Str, age: Age) {
   expect_whole_or_shortened(shown[1].trim_suffix(", {age.label}"), species)
   expect_whole_or_shortened(shown[2], home)
 }
-
-const characters: List<Char> = (arial + fallback).flat_map(row => row.1.char_list())
 
 test "a resident's labels stay in their columns, even if they're all one character" {
   run = "{each(characters)}".repeat(80)
