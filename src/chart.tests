@@ -1,25 +1,14 @@
+import ./chart_tools {
+  AxisEnd, Runs, as_of, chart_of, expect_lines, expect_to_fit, labels_in_columns, look_of,
+  picture_of, resident_labels, spelled,
+}
 import ./findings { Question }
 import ./measuring { characters, expect_no_overlap }
-import ./picture { Element, Picture }
+import ./picture { Element }
 import ./records
 import ./report
-import ./samples { Days, Drawn, Sample, Visit }
-import ./shelter { Age, Guest }
-import ./stays { Outcome, Stay }
-
-const as_of = Date { year: 2025, month: 1, day: 31 }
-
-fn picture_of(shown: Findings, last_day: LastDay? = none) -> Picture {
-  Picture(draw(shown, last_day))
-}
-
-fn chart_of(rows: Str, last_day: LastDay? = none, split: Date? = none) -> Picture {
-  animals = records.parse("animal,date,event,species\n{rows}")
-  picture_of(
-    Findings(shelter.guests(animals, as_of), Question { as_of, long_term: 5, split }),
-    last_day,
-  )
-}
+import ./samples { Days, Drawn, Visit }
+import ./shelter { Age }
 
 const three_cats = """
   A,2025-01-01,intake,cat
@@ -85,7 +74,12 @@ test "each long-term resident has a row, with a bar for a median ahead" {
 type DayOfMonth = Int where 1 <= it <= 31
 type Ending = adoption | transfer | death | move
 
-test "the counts under the axis match the records" (more: List<(DayOfMonth, DayOfMonth, Ending)>) {
+// The next test spreads its stays over many groups, and takes its rows and its answers from
+// samples.tests. This one crowds them into one group, where many end on the same day, and works out
+// their lengths by itself.
+test "one crowded group's counts match the lengths of its stays" (
+  more: List<(DayOfMonth, DayOfMonth, Ending)>,
+) {
   var rows = "first,2025-01-31,intake,cat\n", lengths: List<Int> = [0]
   for id, (one, other, ending) in more {
     (start, end) = (min(one, other), max(one, other))
@@ -101,9 +95,7 @@ test "the counts under the axis match the records" (more: List<(DayOfMonth, DayO
   expect picture.all("count").map(count => count.x) == picture.all("day").map(day => day.x)
 }
 
-type AxisEnd = Int where 1 <= it <= 200
-
-test "the counts match the records for each species and age, on any axis" (
+test "the counts under the axis match the records for every group, on any axis" (
   drawn: Drawn,
   axis_end: AxisEnd?,
 ) {
@@ -129,14 +121,6 @@ test "the counts match the records for each species and age, on any axis" (
   expect picture.counts_as_read() == expected
 }
 
-fn look_of(group: Group) -> Text {
-  match group.period {
-    none => group.age.name
-    some(:before) => "{group.age.name} before"
-    some(:since) => "{group.age.name} since"
-  }
-}
-
 test "each group has its own median, even if the axis is too short for its dot" (
   drawn: Drawn,
   axis_end: AxisEnd,
@@ -158,31 +142,6 @@ test "each group has its own median, even if the axis is too short for its dot" 
   expect picture.classes("median") == dots
 }
 
-// Coordinates are rounded to a tenth, and every plot is over 100 each way.
-const rounding = 0.0005
-
-fn expect_steps(
-  line: [(F64, F64)],
-  sample: Sample,
-  group: Group,
-  outcomes: [Outcome],
-  axis_end: AxisEnd,
-) {
-  for at in 1..line.size {
-    expect line[at].0 == line[at - 1].0 or line[at].1 == line[at - 1].1
-  }
-
-  for day in 0..=axis_end {
-    x = F64(day) / F64(axis_end)
-    expect (x <= line[line.size - 1].0 + rounding) == sample.reaches(group, day)
-    if not sample.reaches(group, day) { return }
-
-    (_, level) = line.last_where(corner => corner.0 <= x + rounding) else panic("it begins at 0")
-    share = outcomes.filter_map(outcome => group.curve.share(outcome, day)).sum(part => Int(part))
-    expect (level - F64(share) / 10_000.0).abs() <= rounding
-  }
-}
-
 test "each curve and band is at its own group's share on every day" (
   drawn: Drawn,
   axis_end: AxisEnd,
@@ -197,38 +156,6 @@ test "a new shelter's curve and bands stop where its records do" (
   axis_end: AxisEnd,
 ) {
   expect_lines(samples.new_shelter(visits, days_open), axis_end)
-}
-
-fn expect_lines(sample: Sample, axis_end: AxisEnd) {
-  picture = picture_of(sample.findings(), LastDay(axis_end))
-  groups = sample.expected()
-  curves = picture.lines("curve", if sample.split is none { 540.0 } else { 516.0 }, -260.0)
-  expect picture.classes("curve") == groups.map(group => "curve {look_of(group)}")
-  for at, group in groups {
-    expect_steps(curves[at], sample, group, [:adopted], axis_end)
-  }
-
-  bands: List<(Text, F64, List<Outcome>)> = [
-    ("adopted", -106.0, [:adopted]),
-    ("died", 106.0, [:returned, :transferred, :died]),
-    ("transferred", 106.0, [:returned, :transferred]),
-    ("returned", 106.0, [:returned]),
-  ]
-  for (name, down, outcomes) in bands {
-    for at, band in picture.lines("band {name}", 178.0, down) {
-      // The last corner only closes the shape.
-      expect_steps(band[..band.size - 1], sample, groups[at], outcomes, axis_end)
-    }
-  }
-
-  // The band for those in care lies behind the others, and ends where they do.
-  for at, band in picture.lines("band in-care", 178.0, -106.0) {
-    expect_steps([band[0], band[band.size - 1]], sample, groups[at], [], axis_end)
-  }
-
-  // A band would hide any smaller one that was drawn before it.
-  expect picture.classes("band").map(class => class.trim_prefix("band ")).join(" ")
-    == groups.map(_ => "in-care adopted died transferred returned").join(" ")
 }
 
 test "text from the records can't break the picture" {
@@ -247,12 +174,6 @@ test "the totals and the axis come from the kept stays, and the residents from a
     == ["Cat: 1 stay, 1 still waiting", "2 animals have been waiting for 5 days or more"]
   expect picture.words("day").join(" ") == "0 1 2 3 4 5 6 7"
   expect picture.words("animal") == ["R", "C"]
-}
-
-fn resident_labels(sample: Sample, long_term: Days) -> List<Text> {
-  labels = picture_of(sample.findings(long_term)).labels()
-  top = labels.find_last_where(label => label.class == "heading") else panic("they have a heading")
-  labels[top..].map(label => label.words)
 }
 
 test "the residents' table is the same whichever stays are shown" (drawn: Drawn, long_term: Days) {
@@ -341,54 +262,14 @@ test "no text overlaps, whichever groups there are" (drawn: Drawn) {
   expect_no_overlap(picture_of(drawn.each_sample().findings()))
 }
 
-// Charts one resident, and returns its three labels. Each has to end before the next column.
-fn labels_in_columns(
-  id: Str,
-  name: Str,
-  species: Str,
-  home: Str,
-  age: Age = :unknown,
-) -> List<Text> {
-  stay = Stay { start: as_of, days: 0, outcome: none, home }
-  guest = Guest { id, name, species, age, stay }
-  labels = picture_of(Findings([guest], Question { as_of, long_term: 0 })).labels()
-  [headings, cells] = labels.chunks_by(label => label.y[..]).list().last_items(2)
-    else panic("the residents come last")
-  for at in 0..3 {
-    expect measuring.right_in_arial(cells[at]) + 2.0 <= headings[at + 1].anchor()
-  }
-
-  cells[..3].map(cell => cell.text())
-}
-
 test "a name and a home in capitals stay in their columns" {
   expect labels_in_columns("A1234568", "BUTTERSCOTCH", "dog", "HOMEWARD BOUND")
     == ["A1234568 BUTTERS…", "dog, age unknown", "HOMEWARD…"]
 }
 
-fn expect_whole_or_shortened(shown: Str, whole: Str) {
-  expect shown == whole
-    or (shown.strip_suffix("…") is some(start) and start.size > 0 and whole.starts_with(start))
-}
-
-fn expect_to_fit(id: Str, name: Str, species: Str, home: Str, age: Age) {
-  shown = labels_in_columns(id, name, species, home, age)
-  expect_whole_or_shortened(shown[0], "{id} {name}")
-  expect shown[1].ends_with(", {age.label}")
-  expect_whole_or_shortened(shown[1].trim_suffix(", {age.label}"), species)
-  expect_whole_or_shortened(shown[2], home)
-}
-
 test "a resident's labels stay in their columns, even if they're all one character" {
   run = "{each(characters)}".repeat(80)
   expect_to_fit(run, run, run, run, :senior)
-}
-
-type RunLength = Int where 1 <= it <= 12
-type Runs = List<(u8, RunLength)> where it.size > 0
-
-fn spelled(runs: Runs) -> Text {
-  runs.map(((at, times)) => "{characters[Int(at) % characters.size]}".repeat(times)).join("")
 }
 
 test "a resident's labels stay in their columns, whatever they say" (
