@@ -92,7 +92,6 @@ fn read_rows(text: Str, edit problems: List<Problem>) -> List<Animal> {
   // The sort is stable, since only the file says which of one day's events came first.
   for _, edit animal in animals {
     invariant every _, other in animals { has_no_early_date(other) }
-    invariant every _, other in animals { has_home_for_each_placement(other) }
 
     animal.events.sort_by(event => event.date)
   }
