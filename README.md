@@ -35,8 +35,8 @@ C185 Olive   cat      1 to 7 years    Walsh   318 days            0%            
 ```
 
 So a cat of 1 to 7 years has a 36% chance of being adopted within 90 days, and half are adopted by
-day 189. Olive has waited 318 days, and half of the longer stays like hers end in adoption within
-another 119, though there are only three to go by.
+day 189. Olive has waited 318 days, and has an even chance of adoption within another 119, though
+that rests on only three longer stays.
 
 Open tmp/chart.svg in a browser to see the chart. For each species, it has a stepped adoption curve
 for each age, a table of animals remaining, and the share with each outcome. Below those are the
@@ -68,8 +68,9 @@ starts a new stay. Nothing can follow a death.
 One id is always one animal. If two animals share an id, their rows are joined into one history,
 even if their names differ.
 
-Waits are counted up to the latest row. So a roster with no recent row needs `--as-of`, with today's
-date, or its residents' waits are cut short, and they may not be listed.
+Waits are counted up to the **as-of date**, which is that of the latest row unless you choose
+another. So a roster with no recent row needs `--as-of`, with today's date, or its residents' waits
+are cut short, and they may not be listed.
 
 An event before 1980-01-01, or a birth date before 1910-01-01, is refused in any row, even one after
 the as-of date. If a birth date is unknown, leave the cell empty. These limits can't catch a wrong
